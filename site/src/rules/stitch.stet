@@ -1,0 +1,49 @@
+// One stitch, and how it looks from each face of the work.
+
+pub const row_count = 10
+pub const column_count = 9
+
+// Rows count up from the cast-on, and the last one is on the needle. Columns count from the right
+// edge of the right side, as in a knitting chart. The page shows both starting at 1.
+pub type Row = Int where 0 <= it < row_count
+pub type ColumnIndex = Int where 0 <= it < column_count
+
+pub type Kind = knit | purl
+
+pub table Face | label: Str {
+  right        | "right side"
+  wrong        | "wrong side"
+}
+
+// Where the hook enters a loop, from the point of view of whoever holds the work.
+pub type Side = front | rear
+
+pub fn Kind.opposite(self) -> Kind {
+  if self == :knit { :purl } else { :knit }
+}
+
+pub fn Face.other(self) -> Face {
+  if self == :right { :wrong } else { :right }
+}
+
+// `strand` is the row whose yarn the stitch is made of. Only its kind on the right side is stored,
+// so that the two faces can't disagree.
+pub data Stitch { strand: Row, kind: Kind, is_twisted: Bool = false }
+
+pub fn Stitch.seen_from(self, face: Face) -> Kind {
+  if face == :right { @kind } else { @kind.opposite() }
+}
+
+// A knit stitch on one face is always a purl on the other.
+pub proof fn faces_are_opposite(stitch: Stitch) {
+  claim (stitch.seen_from(:right) == :knit) == (stitch.seen_from(:wrong) == :purl)
+}
+
+// The stitch that a hook makes by entering a loop from `side` and drawing a strand back through it.
+pub fn Stitch.hooked(strand: Row, side: Side, facing: Face) -> Stitch {
+  claim result.strand == strand and not result.is_twisted
+  claim (result.seen_from(facing) == :knit) == (side == :front)
+
+  enters_right_side = (side == :front) == (facing == :right)
+  Stitch { strand, kind: if enters_right_side { :knit } else { :purl } }
+}
