@@ -8,6 +8,11 @@ pub const column_count = 9
 pub type Row = Int where 0 <= it < row_count
 pub type ColumnIndex = Int where 0 <= it < column_count
 
+pub fn rows_where(is_wanted: fn(Row) -> Bool) -> List<Row> {
+  rows: List<Row> = List.filled_by(row_count, row => row)
+  rows.filter(is_wanted)
+}
+
 pub type Kind = knit | purl
 
 pub table Face | label: Str {
@@ -29,6 +34,8 @@ pub fn Face.other(self) -> Face {
 // `strand` is the row whose yarn the stitch is made of. Only its kind on the right side is stored,
 // so that the two faces can't disagree.
 pub data Stitch { strand: Row, kind: Kind, is_twisted: Bool = false }
+
+pub fn Stitch.untwisted(self) -> Stitch { Stitch { ..self, is_twisted: false } }
 
 pub fn Stitch.seen_from(self, face: Face) -> Kind {
   if face == :right { @kind } else { @kind.opposite() }
