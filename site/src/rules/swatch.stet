@@ -1,0 +1,129 @@
+// The piece of knitting, and everything that the learner's hands can do to it.
+import ./column { Column, Flaw, Hold, MistakeRow }
+import ./pattern { Pattern }
+import ./stitch { ColumnIndex, Face, Row, Side, Stitch, column_count }
+
+pub data Mistake { flaw: Flaw, column: ColumnIndex, row: MistakeRow }
+
+// A swatch as it's handed to the learner. Only the first mistake listed for a column is made.
+pub data Setup {
+  pattern: Pattern,
+  mistakes: List<Mistake>,
+  facing: Face = :right,
+  is_front_only: Bool = false,
+}
+
+pub type Move = hook(Side) | release | pull(Row) | twist | pin | needle | turn
+
+pub type Refusal = already_there | front_only | at_cast_on | not_on_hook | strand_in_use
+
+pub type Swatch {
+  pub readonly pattern: Pattern,
+  pub readonly columns: List<Column>,
+  pub readonly facing: Face,
+  pub readonly is_front_only: Bool,
+  // The hook stays in the learner's hand, so turning the work doesn't change this.
+  pub readonly hook_side: Side = :front,
+}
+  claim @columns.size == column_count
+  // There's one hook, and it holds one loop.
+  claim every a in 0..column_count {
+    every b in 0..a { @columns[a].hold != :hook or @columns[b].hold != :hook }
+  }
+  claim if @is_front_only { @hook_side == :front }
+
+fn Setup.column(self, at: ColumnIndex) -> Column {
+  claim result.hold != :hook
+
+  wanted = @pattern.column(at)
+  mistake = @mistakes.first_where(it => it.column == at) else return Column(wanted)
+  Column.with_mistake(wanted, mistake.flaw, mistake.row)
+}
+
+pub fn Swatch.new(setup: Setup) -> Swatch {
+  Swatch {
+    pattern: setup.pattern,
+    columns: List.filled_by(column_count, at => setup.column(at)),
+    facing: setup.facing,
+    is_front_only: setup.is_front_only,
+  }
+}
+
+// Says why a move can't be made in a column, or gives none if it can. A move that's merely unwise
+// is allowed, since seeing what it does is the lesson.
+pub fn Swatch.refusal(self, move: Move, at: ColumnIndex) -> Refusal? {
+  column = @columns[at]
+  match move {
+    :hook(:rear) if @is_front_only => :front_only
+    :hook(side) if column.hold == :hook and side == @hook_side => :already_there
+    :pin if column.hold == :pin => :already_there
+    :needle if column.hold == :needle => :already_there
+    :release if not column.can_unravel() => :at_cast_on
+    :pull(_) | :twist if column.hold != :hook => :not_on_hook
+    :pull(strand) if column.has_used(strand) => :strand_in_use
+    else => none
+  }
+}
+
+pub fn Swatch.make(edit self, move: Move, at: ColumnIndex) {
+  claim fails == (old @refusal(move, at) is not none)
+  claim if fails { identical(self, old self) }
+  claim @pattern == old @pattern
+
+  // A pull adds one stitch, made of the chosen strand. From the front, it's a knit on the face in
+  // view and a purl on the other. From the rear, it's the other way round.
+  claim if succeeds and move is :pull(strand) {
+    made = @columns[at].live_loop()
+    @columns[at].stitches == old @columns[at].stitches + [made]
+      and made.strand == strand
+      and (made.seen_from(@facing) == :knit) == (@hook_side == :front)
+      and (made.seen_from(@facing.other()) == :purl) == (@hook_side == :front)
+  }
+
+  // A secured loop is safe: neither turning nor work in another column can change its column.
+  claim every other, before in old @columns {
+    if before.is_secured() and (other != at or move == :turn) { identical(@columns[other], before) }
+  }
+
+  // No move costs any column more than one stitch.
+  claim every other, before in old @columns {
+    @columns[other].stitches.size >= before.stitches.size - 1
+  }
+
+  if @refusal(move, at) is some(refusal) { fail refusal }
+  match move {
+    :hook(side) => {
+      @columns = @columns.map(without_hook)
+      @columns[at].put_on(:hook)
+      @hook_side = side
+    }
+    :release => {
+      @tug(except: at)
+      @columns[at].release()
+    }
+    :pull(strand) => {
+      @tug(except: at)
+      @columns[at].pull_through(Stitch.hooked(strand, @hook_side, @facing))
+    }
+    :twist => @columns[at].twist()
+    :pin => @columns[at].put_on(:pin)
+    :needle => @columns[at].put_on(:needle)
+    :turn => {
+      @tug()
+      @facing = @facing.other()
+    }
+  }
+}
+
+fn without_hook(column: Column) -> Column {
+  var freed = column
+  if freed.hold == :hook { freed.put_on(:nothing) }
+  freed
+}
+
+// Handling the fabric pulls on every column but the one that's in hand.
+fn Swatch.tug(edit self, except: ColumnIndex? = none) {
+  for at in 0..column_count {
+    if at != except { @columns[at].tug() }
+  }
+}

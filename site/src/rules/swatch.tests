@@ -1,0 +1,54 @@
+fn two_dropped() -> Swatch {
+  Swatch(Setup {
+    pattern: :stockinette,
+    mistakes: [
+      Mistake { flaw: :dropped, column: 2, row: 5 },
+      Mistake { flaw: :dropped, column: 6, row: 7 },
+    ],
+  })
+}
+
+fn heights(swatch: Swatch) -> List<Int> { swatch.columns.map(column => column.stitches.size) }
+
+test "turning the work, releasing and pulling each make a loose loop run a row" {
+  var swatch = two_dropped()
+  swatch.make(:hook(:front), 2)
+  expect heights(swatch) == [10, 10, 6, 10, 10, 10, 8, 10, 10]
+  swatch.make(:turn, 6)
+  expect heights(swatch) == [10, 10, 6, 10, 10, 10, 7, 10, 10]
+  swatch.make(:pull(6), 2)
+  expect heights(swatch) == [10, 10, 7, 10, 10, 10, 6, 10, 10]
+  swatch.make(:release, 2)
+  swatch.make(:release, 2)
+  expect heights(swatch) == [10, 10, 5, 10, 10, 10, 4, 10, 10]
+  expect (swatch.columns[2].ran, swatch.columns[6].ran) == (0, 4)
+}
+
+test "taking the hook to another column lets go of the loop that it held" {
+  var swatch = two_dropped()
+  swatch.make(:hook(:front), 2)
+  swatch.make(:hook(:rear), 6)
+  expect swatch.columns[2].hold == :nothing and swatch.columns[6].hold == :hook
+}
+
+test "a strand needs the hook, and can be used only once" {
+  var swatch = two_dropped()
+  expect swatch.make(:pull(6), 2) fails Refusal.not_on_hook
+  expect swatch.make(:twist, 2) fails Refusal.not_on_hook
+  swatch.make(:hook(:front), 2)
+  expect swatch.make(:hook(:front), 2) fails Refusal.already_there
+  swatch.make(:pull(8), 2)
+  expect swatch.make(:pull(8), 2) fails Refusal.strand_in_use
+}
+
+test "the cast-on can't be released" {
+  var swatch = two_dropped()
+  for _ in 0..5 { swatch.make(:release, 2) }
+  expect swatch.make(:release, 2) fails Refusal.at_cast_on
+}
+
+test "an exercise can keep the hook to the front" {
+  var swatch = Swatch(Setup { pattern: :garter, mistakes: [], is_front_only: true })
+  expect swatch.make(:hook(:rear), 0) fails Refusal.front_only
+  swatch.make(:hook(:front), 0)
+}
