@@ -25,6 +25,8 @@ pub type Column {
   claim every upper in 0..@stitches.size {
     every lower in 0..upper { @stitches[lower].strand != @stitches[upper].strand }
   }
+  // Every chain starts at the cast-on.
+  claim @stitches.size >= 1 and @stitches[0].strand == 0
   claim 1 <= @lowest <= @stitches.size and @lowest <= @original.size
   claim @unraveled >= @original.size - @lowest and 0 <= @ran <= @unraveled
   // A stitch can only be changed by unraveling down to it. As the live loop it can be twisted, but

@@ -5,7 +5,8 @@ import ./swatch { Swatch }
 // How many stitches, counting from the cast-on, can stay where they are. That includes a twisted
 // one, since it can be turned on the hook once it's the live loop.
 pub fn sound_height(stitches: [Stitch], wanted: [Stitch]) -> Int {
-  claim 0 <= result <= stitches.size
+  claim 0 <= result <= min(stitches.size, wanted.size)
+  claim every row in 0..result { stitches[row].untwisted() == wanted[row] }
 
   height = min(stitches.size, wanted.size)
   for row in 0..height {

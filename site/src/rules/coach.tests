@@ -1,0 +1,65 @@
+import ./column { Flaw }
+import ./helpers { middle, worked }
+import ./pattern { Pattern }
+import ./stitch { Face }
+import ./swatch { Mistake, Setup }
+import ./verdict
+
+// Takes the coach's advice until there's no more, and returns the moves.
+fn follow(edit swatch: Swatch) -> List<Move> {
+  var moves = List<Move>()
+  while advise(swatch) is some(advice) {
+    swatch.make(advice.move, advice.at)
+    moves.push(advice.move)
+    if moves.size > 400 { panic("the coach is going round in circles") }
+  }
+
+  moves
+}
+
+fn wasted(swatch: Swatch) -> Int {
+  unraveling.of_each_column(swatch).sum(it => it.unnecessary())
+}
+
+test "a twisted stitch is turned on the hook, and isn't undone" {
+  var swatch = worked(:garter, :twisted, 7, [])
+  expect follow(edit swatch)
+    == [:release, :release, :hook(:front), :twist, :pull(8), :hook(:rear), :pull(9), :needle]
+}
+
+test "the coach mends every single mistake without waste" {
+  mistake = Mistake { flaw: each(Flaw.all), column: middle, row: each(1..9) }
+  var swatch = Swatch(Setup {
+    pattern: each(Pattern.all),
+    mistakes: [mistake],
+    facing: each(Face.all),
+    is_front_only: each(false, true),
+  })
+
+  expect not verdict.passes(swatch)
+  _ = follow(edit swatch)
+  expect verdict.passes(swatch) and wasted(swatch) == 0
+}
+
+test "the coach mends several mistakes without waste" (setup: Setup) {
+  var swatch = Swatch(setup)
+  _ = follow(edit swatch)
+  expect verdict.passes(swatch) and wasted(swatch) == 0
+}
+
+test "the coach gets out of any mess, and lets nothing run" (
+  setup: Setup,
+  mess: List<(ColumnIndex, List<Move>)>,
+) {
+  var swatch = Swatch(setup)
+  for (at, moves) in mess {
+    for move in moves {
+      if swatch.refusal(move, at) is none { swatch.make(move, at) }
+    }
+  }
+
+  ran_before = swatch.columns.sum(column => column.ran)
+  _ = follow(edit swatch)
+  expect verdict.passes(swatch)
+  expect swatch.columns.sum(column => column.ran) == ran_before
+}
