@@ -1,7 +1,13 @@
 @import "stet/look";
 
-/* The build works out the page's colors from this one. `stet doc PAGE-PARTS.look` has the other settings, and the classes. */
-@palette { color: #2a5bd7 }
+@palette { color: #a5364f; gray: warm }
+
+:root {
+  --font-heading: "Iowan Old Style", "Palatino Linotype", Palatino, Georgia, serif;
+  --radius: 10px;
+}
+
+body { background: light-dark(#f8f2e8, #14131a) }
 
 /* The yarn changes color on every row, so that a strand can be traced to the row it belongs to. */
 .dye-1 { --dye: #7f9bd1 }

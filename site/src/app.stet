@@ -1,26 +1,13 @@
-import ./picture/fabric
-import ./picture/layout
-import ./picture/yarn
-import ./rules/swatch { Mistake, Setup, Swatch }
+import site
+import ./stage { Stage }
 
-var piece = Swatch(Setup {
-  pattern: :diamond,
-  mistakes: [
-    Mistake { flaw: :dropped, column: 1, row: 4 },
-    Mistake { flaw: :twisted, column: 4, row: 5 },
-  ],
-})
+const config = site.Config { base: "./" }
 
 view Page() {
-  <main>
-    <svg
-      viewBox="0 0 {layout.width} {layout.height}"
-      width="900"
-      role="img"
-      aria-label="The swatch"
-    >
-      <rect width={layout.width} height={layout.height} fill="#23283a"/>
-      <fabric.Layers spans={yarn.lay_out(@piece)}/>
-    </svg>
-  </main>
+  <div class="page">
+    <header class="masthead"><h1>"Rescuing a Knitting Mistake"</h1></header>
+    <main class="bench">
+      <div class="mat"><Stage/></div>
+    </main>
+  </div>
 }

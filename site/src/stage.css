@@ -1,0 +1,53 @@
+.stage {
+  container-type: inline-size;
+  position: relative;
+  overflow: hidden;
+  color: #c5cbe0;
+  background: radial-gradient(ellipse at 50% 40%, #272c42, #1b1f30);
+  user-select: none;
+}
+
+/* This is one of the picture's own units, so that HTML can be laid over it exactly. */
+.stage > * { --unit: calc(100cqw / 720); font-size: max(11px, 14 * var(--unit)) }
+
+.work { position: relative }
+svg { display: block; width: 100% }
+
+.facing { position: absolute; margin: 0; top: calc(7 * var(--unit)); left: calc(16 * var(--unit)) }
+.facing b { color: #fff }
+
+.spotlight { fill: #ffffff1f }
+.loose-ring { fill: none; stroke: #fff; stroke-width: 2.5; stroke-dasharray: 2 7; stroke-linecap: round }
+
+.row-number {
+  position: absolute;
+  top: calc(var(--y) * var(--unit));
+  left: calc(28 * var(--unit));
+  translate: -50% -50%;
+  color: var(--dye);
+  font-weight: 700;
+}
+
+.work button {
+  position: absolute;
+  left: calc((var(--x) - 32) * var(--unit));
+  width: calc(64 * var(--unit));
+  min-width: 0;
+  min-height: 0;
+  padding: 0;
+  border-radius: calc(16 * var(--unit));
+  background: none;
+  outline-color: #fff;
+  cursor: pointer;
+}
+
+.column {
+  top: calc(32 * var(--unit));
+  height: calc(566 * var(--unit));
+  display: grid;
+  place-content: end center;
+}
+
+.column span { margin-bottom: calc(6 * var(--unit)); font-weight: 700 }
+.column:hover { box-shadow: 0 0 0 1px #fff4 }
+.column[aria-pressed="true"] { color: #fff; box-shadow: 0 0 0 1.5px #fffa }
