@@ -5,9 +5,18 @@
 :root {
   --font-heading: "Iowan Old Style", "Palatino Linotype", Palatino, Georgia, serif;
   --radius: 10px;
+  --paper: light-dark(#fffdf9, #24222d);
+  --rule: light-dark(#d9cbb6, #464253);
 }
 
-body { background: light-dark(#f8f2e8, #14131a) }
+html, body { background: light-dark(#f8f2e8, #14131a) }
+
+:where(button:not(.plain, .primary, .ghost), .button:not(.primary)) {
+  background: var(--paper);
+  border: 1px solid var(--rule);
+}
+
+:where(button:not(.plain, .primary, .ghost, :disabled):hover) { border-color: var(--primary-text) }
 
 /* The yarn changes color on every row, so that a strand can be traced to the row it belongs to. */
 .dye-1 { --dye: #7f9bd1 }

@@ -1,5 +1,6 @@
 import site
-import ./stage { Stage }
+import ./stage { Commentary, Stage }
+import ./toolbox { Toolbox }
 
 const config = site.Config { base: "./" }
 
@@ -7,7 +8,8 @@ view Page() {
   <div class="page">
     <header class="masthead"><h1>"Rescuing a Knitting Mistake"</h1></header>
     <main class="bench">
-      <div class="mat"><Stage/></div>
+      <div class="mat"><Stage/><Commentary/></div>
+      <Toolbox/>
     </main>
   </div>
 }

@@ -16,12 +16,12 @@ svg { display: block; width: 100% }
 .facing { position: absolute; margin: 0; top: calc(7 * var(--unit)); left: calc(16 * var(--unit)) }
 .facing b { color: #fff }
 
-.spotlight { fill: #ffffff1f }
+.veil { fill: #1b1f3055 }
 .loose-ring { fill: none; stroke: #fff; stroke-width: 2.5; stroke-dasharray: 2 7; stroke-linecap: round }
 
 .row-number {
   position: absolute;
-  top: calc(var(--y) * var(--unit));
+  top: calc((var(--y) + 7) * var(--unit));
   left: calc(28 * var(--unit));
   translate: -50% -50%;
   color: var(--dye);
@@ -51,3 +51,35 @@ svg { display: block; width: 100% }
 .column span { margin-bottom: calc(6 * var(--unit)); font-weight: 700 }
 .column:hover { box-shadow: 0 0 0 1px #fff4 }
 .column[aria-pressed="true"] { color: #fff; box-shadow: 0 0 0 1.5px #fffa }
+
+.strand { top: calc((var(--y) - 20) * var(--unit)); height: calc(46 * var(--unit)) }
+.work .strand:hover { background: #ffffff2e }
+
+.strand span {
+  position: absolute;
+  top: 50%;
+  left: 0;
+  translate: -70% -50%;
+  width: 1.65em;
+  line-height: 1.65em;
+  border-radius: 50%;
+  background: #1b1f30;
+  box-shadow: 0 0 0 1.5px var(--dye);
+  color: #fff;
+  font-weight: 700;
+  text-align: center;
+}
+
+.commentary {
+  display: grid;
+  align-items: center;
+  min-height: 4.25rem;
+  margin: 0;
+  padding: 0.5rem 1.1rem;
+  background: #12141f;
+  color: #eef0f8;
+  font-size: 1rem;
+  line-height: 1.35;
+}
+
+.tone-caution { background: #ffdf9e; color: #3d2600 }

@@ -10,13 +10,14 @@ pub view Stage() {
     <p class="facing">"Facing you: " <b>"the {bench.piece.facing.label}"</b></p>
     <div class="work">
       <svg viewBox="0 0 {layout.width} {layout.height}" role="img" aria-label="The swatch">
-        if bench.selected is some(at) {
-          <rect class="spotlight" x={column_x(at) - 33.0} y="32" width="66" height="566" rx="16"/>
-        }
         <Knitting swatch={bench.piece} spans={yarn.lay_out(bench.piece)}/>
+        if bench.selected is some(at) { <Veil except={at}/> }
         <LooseLoopRings/>
       </svg>
       for at in 0..column_count { <ColumnButton at={at}/> }
+      if bench.selected is some(at) and bench.piece.columns[at].hold == :hook {
+        <StrandButtons at={at}/>
+      }
     </div>
     for row in 0..row_count {
       <span class="row-number dye-{row + 1}" style.--y={layout.row_y(row)} aria-hidden="true">
@@ -27,6 +28,14 @@ pub view Stage() {
 }
 
 fn column_x(at: ColumnIndex) -> F64 { layout.column_x(at, bench.piece.facing) }
+
+// Dims every column but one.
+view Veil(except: ColumnIndex) {
+  live left = column_x(except) - layout.stitch_width / 2.0
+
+  <rect class="veil left" width={@left} height={layout.height}/>
+  <rect class="veil" x={@left + layout.stitch_width} width={layout.width} height={layout.height}/>
+}
 
 view LooseLoopRings() {
   for at, column in bench.piece.columns key at {
@@ -47,4 +56,24 @@ view ColumnButton(at: ColumnIndex) {
   >
     <span>"{at + 1}"</span>
   </button>
+}
+
+// The toolbox has the same buttons, so the Tab key passes these by.
+view StrandButtons(at: ColumnIndex) {
+  for row in bench.piece.columns[at].loose_strands() {
+    <button
+      class="plain strand dye-{row + 1}"
+      style.--x={column_x(at)}
+      style.--y={layout.row_y(row)}
+      tabindex="-1"
+      aria-label="Loose strand of row {row + 1}"
+      on.click={bench.make(:pull(row))}
+    >
+      <span>"{row + 1}"</span>
+    </button>
+  }
+}
+
+pub view Commentary() {
+  <p class="commentary tone-{bench.remark.tone.name}" role="status">{bench.remark.text}</p>
 }

@@ -5,7 +5,7 @@ import ./yarn { Span }
 // Paints the layers from `from` up to but not including `to`, so that a tool can go between two.
 pub view Layers(spans: [Span], from: Int = 0, to: Int = plies.layer_count) {
   for layer in from..to {
-    <g class="layer" style.--layer={layer}>
+    <g class="layer depth-{layer}" style.--layer={layer}>
       for i, span in spans key i { <Strokes span={span} layer={layer}/> }
     </g>
   }

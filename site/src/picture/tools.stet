@@ -17,7 +17,7 @@ pub view Needle(points_right: Bool) {
 }
 
 // The hook is drawn with its throat at the origin, and its handle off to the right.
-const hook_tip = "M6 -4H-22Q-28 -3 -30 -1L-21 -10Q-22 -13 -28 -12Q-44 -8 -44 0Q-43 6 -30 5L6 4Z"
+const hook_tip = "M6 -4H-22Q-28 -3 -30 -1L-21 -10Q-22 -13 -28 -12Q-44 -8 -44 0Q-43 6 -30 5L6 4"
 const hook_shaft = "M0 -4H70Q78 -9 92 -9H196Q206 -9 206 0T196 9H92Q78 9 70 4H0Z"
 
 // A hook that enters from the rear has its handle behind the fabric, so that shows only as a ghost.

@@ -121,7 +121,7 @@ fn shoulder_of(it: Loop, side: F64) -> Point {
       reach = if it.is_strained { 14.0 } else { 23.5 }
       Point { x: reach * side, y, z: 0.15 * toward_viewer(kind) }
     }
-    :needle => Point { x: 13.0 * side, y, z: 0.2 + 0.7 * side }
+    :needle => Point { x: 13.0 * side, y, z: 0.05 + 0.85 * side }
     :tool => Point { x: 19.0 * side, y, z: 1.15 - 0.35 * side }
     :nothing => Point { x: 19.0 * side, y, z: 1.1 }
   }

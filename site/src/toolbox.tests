@@ -1,0 +1,62 @@
+import test_tabs { css, open_tab }
+import ./steps { click_each, commentary, drawn_bumps, loose_rows, pull, release }
+
+with test_tabs
+
+test "a tool that can't be used says why, and changes nothing" {
+  tab = open_tab("/")
+  tab.click("Release a row")
+  expect commentary(tab) == "Choose a column of the swatch first."
+  click_each(tab, ["Column 5", "Pull row 7"])
+  expect commentary(tab) == "Put the hook through this column’s live loop first."
+  expect loose_rows(tab) == "7 8 9 10" and tab.is_disabled("Undo")
+}
+
+test "a strand pulled from the rear is drawn as a bump, and as the only V on the other face" {
+  tab = open_tab("/")
+  click_each(tab, ["Column 5", "Hook from the rear", "Loose strand of row 7"])
+  expect commentary(tab) == "Row 7 is a purl on the right side, and so a knit on the wrong side."
+  tab.click("Hook from the front")
+  pull(tab, [8, 9, 10])
+  tab.click("Onto the needle")
+  expect drawn_bumps(tab, 5, 360.0) == [7]
+  tab.click("Turn the work")
+  expect drawn_bumps(tab, 5, 360.0) == [2, 3, 4, 5, 6, 8, 9, 10]
+  expect tab.texts(css(".facing")) == ["Facing you: the wrong side"]
+  expect tab.texts(css(".two-lines small")) == ["knits on this face", "purls on this face"]
+}
+
+test "a second press on a strand doesn't pull another" {
+  tab = open_tab("/")
+  click_each(tab, ["Column 5", "Hook from the front"])
+  tab.double_click("Pull row 7")
+  expect loose_rows(tab) == "8 9 10"
+  expect tab.texts(css(".strand")) == ["8", "9", "10"]
+}
+
+test "strands that are taken out of order are pointed out at once" {
+  tab = open_tab("/")
+  click_each(tab, ["Column 5", "Hook from the front", "Pull row 8"])
+  expect commentary(tab).ends_with("You’ve left row 7 behind.")
+  tab.click("Pull row 7")
+  expect commentary(tab).ends_with("The column puckers: rows 7 and 8 are out of order.")
+}
+
+test "a loose loop runs when the work is turned, and a pinned one doesn't" {
+  tab = open_tab("/")
+  click_each(tab, ["Column 5", "Turn the work"])
+  expect commentary(tab).ends_with("Nothing was holding column 5, which ran down a row!")
+  click_each(tab, ["Pin the loop", "Turn the work"])
+  expect loose_rows(tab) == "6 7 8 9 10"
+  expect tab.count(css(".stage .pin")) == 1 and tab.count(css(".loose-ring")) == 0
+}
+
+test "Undo takes back a move, along with the run that it caused" {
+  tab = open_tab("/")
+  tab.click("Column 2")
+  release(tab, 2)
+  tab.click("Undo")
+  expect loose_rows(tab) == "10"
+  tab.click("Column 5")
+  expect commentary(tab) == "Column 5 has its live loop in row 5, with nothing holding it."
+}
