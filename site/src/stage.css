@@ -83,3 +83,19 @@ svg { display: block; width: 100% }
 }
 
 .tone-caution { background: #ffdf9e; color: #3d2600 }
+
+/* Each face has its own animation, so that turning the work starts one. */
+@media (prefers-reduced-motion: no-preference) {
+  .showing-right { animation: turn-to-right 450ms ease-out }
+  .showing-wrong { animation: turn-to-wrong 450ms ease-out }
+}
+
+@keyframes turn-to-right {
+  from { transform: perspective(90rem) rotateY(-90deg) }
+  to { transform: perspective(90rem) rotateY(0) }
+}
+
+@keyframes turn-to-wrong {
+  from { transform: perspective(90rem) rotateY(90deg) }
+  to { transform: perspective(90rem) rotateY(0) }
+}

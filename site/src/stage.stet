@@ -1,16 +1,16 @@
 // The swatch on its mat, with the buttons that lie over it.
 import ./bench
+import ./motion
 import ./picture/knitting { Knitting }
 import ./picture/layout
-import ./picture/yarn
 import ./rules/stitch { ColumnIndex, column_count, row_count }
 
 pub view Stage() {
   <div class="stage">
     <p class="facing">"Facing you: " <b>"the {bench.piece.facing.label}"</b></p>
-    <div class="work">
+    <div class="work showing-{bench.piece.facing.name}">
       <svg viewBox="0 0 {layout.width} {layout.height}" role="img" aria-label="The swatch">
-        <Knitting swatch={bench.piece} spans={yarn.lay_out(bench.piece)}/>
+        <Knitting swatch={bench.piece} spans={motion.spans}/>
         if bench.selected is some(at) { <Veil except={at}/> }
         <LooseLoopRings/>
       </svg>

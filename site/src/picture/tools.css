@@ -7,3 +7,7 @@
 .pin { filter: drop-shadow(0 1px 1.5px #000c) }
 .pin path { fill: none; stroke: #f4f6fa; stroke-width: 4; stroke-linecap: round }
 .pin rect { fill: #f4f6fa }
+
+@media (prefers-reduced-motion: no-preference) {
+  .hook { transition: translate 320ms ease-out }
+}

@@ -7,7 +7,12 @@ import ./shape { Head, Loop, Shape }
 
 // One row's yarn, from the left of a column to its right. Every shape has the same number of
 // points, so that one can flow into another. The turns at the edges count as columns -1 and 9.
-pub data Span { row: Row, column: Int, points: List<Point> }
+pub data Span {
+  row: Row,
+  column: Int,
+  // These are frozen so that a span that hasn't moved is quick to compare, and isn't redrawn.
+  points: Frozen<List<Point>>,
+}
 
 const points_in_span = 13
 
@@ -26,11 +31,23 @@ pub fn lay_out(swatch: Swatch) -> List<Span> {
       left = join(shapes[at], shapes.get(at + step_left), x - layout.stitch_width / 2.0, row)
       right = join(shapes[at], shapes.get(at - step_left), x + layout.stitch_width / 2.0, row)
       between = inner_points(shapes[at], row).map(point => point + Point { x })
-      spans.push(Span { row, column: at, points: [left] + between + [right] })
+      spans.push(Span { row, column: at, points: Frozen.of([left] + between + [right]) })
     }
   }
 
   for row in 1..row_count { spans.push(selvedge(spans, row, swatch.facing)) }
+
+  spans
+}
+
+// The yarn when it has come `part` of the way from one layout to another.
+pub fn blend(from: [Span], to: [Span], part: F64) -> List<Span> {
+  var spans: List<Span> = from
+  for i, edit span in spans {
+    (start, end) = (from[i].points, to[i].points)
+    if start == end { continue }
+    span.points = Frozen.of(List.filled_by(start.size, j => start[j] + (end[j] - start[j]) * part))
+  }
 
   spans
 }
@@ -44,7 +61,7 @@ fn selvedge(spans: [Span], row: Row, facing: Face) -> Span {
   to = spans[row * column_count + at].points[end]
   bulge = Point { x: 9.0 * outward }
   points: List<Point> = [from, from * 0.75 + to * 0.25 + bulge, from * 0.25 + to * 0.75 + bulge, to]
-  Span { row, column: if at == 0 { -1 } else { column_count }, points }
+  Span { row, column: if at == 0 { -1 } else { column_count }, points: Frozen.of(points) }
 }
 
 // The point where a span meets its neighbor. Both work out the same one.
