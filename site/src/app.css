@@ -21,6 +21,7 @@ h1 { margin: 0; font-size: 1.45rem; font-style: italic; color: var(--primary-tex
 }
 
 .mat { grid-area: 1 / 1 / span 2; overflow: hidden; border-radius: 1rem; box-shadow: 0 6px 24px #2a102033 }
+.beside { display: grid; gap: 0.9rem }
 
 @media (max-width: 54rem) {
   .page { padding: 0.6rem 0.75rem 1.5rem }

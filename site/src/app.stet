@@ -1,4 +1,5 @@
 import site
+import ./reading { Reading }
 import ./stage { Commentary, Stage }
 import ./toolbox { Toolbox }
 
@@ -9,7 +10,7 @@ view Page() {
     <header class="masthead"><h1>"Rescuing a Knitting Mistake"</h1></header>
     <main class="bench">
       <div class="mat"><Stage/><Commentary/></div>
-      <Toolbox/>
+      <div class="beside"><Toolbox/><Reading/></div>
     </main>
   </div>
 }

@@ -1,0 +1,19 @@
+import test_tabs { css, open_tab }
+import ./steps { click_each }
+
+with test_tabs
+
+test "the chosen column is read out from the top, as it looks from the face in view" {
+  tab = open_tab("/")
+  click_each(tab, ["Column 5", "Hook from the rear", "Twist", "Pull row 7"])
+  expect tab.texts(css(".found"))[2..6] == ["loose strand", "purl", "twisted knit", "knit"]
+  tab.click("Turn the work")
+  expect tab.texts(css(".found"))[2..6] == ["loose strand", "knit", "twisted purl", "purl"]
+  expect tab.has_text(css(".reading"), "Row 7 should be a purl")
+}
+
+test "the chart outlines the chosen column, counting from the right" {
+  tab = open_tab("/")
+  tab.click("Column 8")
+  expect tab.attribute(css(".outline"), "x") == "18"
+}
