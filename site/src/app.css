@@ -1,16 +1,5 @@
 .page { max-width: 90rem; margin: auto; padding: 0.75rem 1.5rem 1rem }
 
-.masthead {
-  display: flex;
-  flex-wrap: wrap;
-  align-items: center;
-  justify-content: space-between;
-  gap: 0.5rem 1.5rem;
-  margin-bottom: 0.75rem;
-}
-
-h1 { margin: 0; font-size: 1.45rem; font-style: italic; color: var(--primary-text) }
-
 /* The mat is as large as it can be while all of it stays in the window. */
 .bench {
   display: grid;
@@ -23,9 +12,12 @@ h1 { margin: 0; font-size: 1.45rem; font-style: italic; color: var(--primary-tex
 .mat { grid-area: 1 / 1 / span 2; overflow: hidden; border-radius: 1rem; box-shadow: 0 6px 24px #2a102033 }
 .beside { display: grid; gap: 0.9rem }
 
+.brief h2 { margin: 0 0 0.3rem; font-size: 1.7rem; line-height: 1.1 }
+.brief small { margin-left: 0.4rem; color: var(--muted-foreground); font: 0.8rem var(--font-sans); letter-spacing: 0; white-space: nowrap }
+.brief p { margin: 0; font-size: 0.97rem; line-height: 1.4 }
+
 @media (max-width: 54rem) {
   .page { padding: 0.6rem 0.75rem 1.5rem }
-  h1 { font-size: 1.15rem }
   .bench { grid-template: none / minmax(0, 40rem); justify-content: center; gap: 0.75rem }
   .mat { grid-area: auto; margin-inline: -0.5rem }
 }

@@ -1,4 +1,8 @@
 import site
+import widgets/tooltips
+import ./address
+import ./course/lessons
+import ./masthead { Masthead }
 import ./reading { Reading }
 import ./stage { Commentary, Stage }
 import ./toolbox { Toolbox }
@@ -7,10 +11,22 @@ const config = site.Config { base: "./" }
 
 view Page() {
   <div class="page">
-    <header class="masthead"><h1>"Rescuing a Knitting Mistake"</h1></header>
+    <Masthead/>
     <main class="bench">
+      <Brief/>
       <div class="mat"><Stage/><Commentary/></div>
       <div class="beside"><Toolbox/><Reading/></div>
     </main>
+    <tooltips.Tooltips/>
   </div>
+}
+
+view Brief() {
+  <section class="brief">
+    <h2>
+      {address.exercise.title}
+      <small>" Lesson {address.lesson} of {lessons.count}"</small>
+    </h2>
+    <p>{address.exercise.brief}</p>
+  </section>
 }

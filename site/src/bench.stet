@@ -1,11 +1,11 @@
 // The repair that's in progress.
 import extra/undo
+import ./address
 import ./rules/stitch { ColumnIndex }
-import ./rules/swatch { Mistake, Move, Setup, Swatch }
+import ./rules/swatch { Move, Swatch }
 import ./words/remarks { Remark }
 
-pub var piece =
-  Swatch(Setup { pattern: :stockinette, mistakes: [Mistake { flaw: :dropped, column: 4, row: 5 }] })
+pub var piece = Swatch(address.exercise.setup)
 
 // The column that the tools act on. Finding the right one is the learner's first job.
 pub var selected: ColumnIndex? = none
@@ -15,6 +15,19 @@ pub var remark = remarks.opening
 var history = undo.History<Swatch>.new()
 
 pub live can_undo = @history.can_undo()
+
+task follow_the_address {
+  restart on address.exercise
+
+  start_over()
+}
+
+pub fn start_over() {
+  @piece = Swatch(address.exercise.setup)
+  @selected = none
+  @remark = remarks.opening
+  @history.clear()
+}
 
 pub fn select(at: ColumnIndex) {
   @selected = at

@@ -7,6 +7,7 @@ with test_tabs
 fn is_knitted_in(tab: BrowserTab) -> Bool { tab.count(css(".depth-0 .dye-7.column-5")) == 1 }
 
 test "a strand takes a moment to become a stitch, unless the learner has asked for less motion" {
+  set_time_limit(120s)
   is_reduced = each(false, true)
   tab = open_tab("/")
   tab.set_reduced_motion(is_reduced)

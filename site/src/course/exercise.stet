@@ -1,0 +1,9 @@
+import ../rules/swatch { Setup }
+
+pub data Exercise {
+  title: Text,
+  brief: Text,
+  // What to remember with real yarn in hand. The debrief gives it once the repair passes.
+  tip: Text,
+  setup: Setup,
+}

@@ -1,0 +1,24 @@
+header { display: flex; flex-wrap: wrap; align-items: center; gap: 0.5rem 1.25rem; margin-bottom: 0.75rem }
+h1 { margin: 0 auto 0 0; font-size: 1.55rem; font-style: italic; color: var(--primary-text) }
+nav { display: flex; align-items: center; gap: 0.4rem }
+
+.lesson {
+  display: grid;
+  place-items: center;
+  width: 2.1rem;
+  height: 2.1rem;
+  padding: 0;
+  border: 2px solid var(--dye);
+  border-radius: 50%;
+  background: var(--paper);
+  color: var(--foreground);
+  font-weight: 700;
+  text-decoration: none;
+}
+
+.lesson[aria-current] { background: var(--dye); color: #1b1420; box-shadow: 0 0 0 2px var(--foreground) }
+
+@media (max-width: 30rem) {
+  h1 { font-size: 1.25rem }
+  nav { flex-basis: 100%; justify-content: space-between; gap: 0 }
+}
