@@ -1,0 +1,97 @@
+// Puts the verdict on a repair into sentences.
+import ../rules/stitch { ColumnIndex, column_count }
+import ../rules/swatch { Swatch }
+import ../rules/unraveling
+import ../rules/verdict { Fault }
+import ./lists { numbered }
+
+// A finding that isn't a fault is worth knowing, but doesn't stop the repair from passing.
+pub data Finding { title: Text, detail: Text, is_fault: Bool }
+
+// The faults come first.
+pub fn of(swatch: Swatch) -> List<Finding> {
+  var found = List<Finding>()
+  for at in 0..column_count {
+    found += about_stitches(swatch, at)
+    if about_loop(swatch, at) is some(finding) { found.push(finding) }
+    if about_unraveling(swatch, at) is some(finding) { found.push(finding) }
+  }
+
+  found.sorted_by(finding => not finding.is_fault)
+}
+
+fn about_stitches(swatch: Swatch, at: ColumnIndex) -> List<Finding> {
+  Fault.all.filter_map(fault => {
+    rows = verdict.rows_with(swatch, at, fault)
+    if rows.is_empty() { return none }
+    (one, several) = names_of(fault)
+    some(Finding {
+      title: "{if rows.size == 1 { one } else { several }} in column {at + 1}, {numbered("row", rows)}",
+      detail: remedy(fault),
+      is_fault: true,
+    })
+  })
+}
+
+table names_of(fault: Fault) -> (Str, Str) {
+  :unworked     => ("Loose strand", "Loose strands")
+  :skipped      => ("Skipped strand", "Skipped strands")
+  :out_of_order => ("Strand out of order", "Strands out of order")
+  :reversed     => ("Reversed stitch", "Reversed stitches")
+  :twisted      => ("Twisted stitch", "Twisted stitches")
+}
+
+table remedy(fault: Fault) -> Str {
+  :unworked     => "Pull each strand through the live loop, lowest first."
+  :skipped      => "Release any rows above, and take the strands from the lowest up."
+  :out_of_order => "Release until they’re all loose, and take them from the lowest up."
+  :reversed     => "Knit and purl are swapped. Release until that row is loose, and pull it the other way."
+  :twisted      => "Release until that row is the live loop, and twist it open on the hook."
+}
+
+fn about_loop(swatch: Swatch, at: ColumnIndex) -> Finding? {
+  title = "Unsecured loop in column {at + 1}"
+  match swatch.columns[at].hold {
+    :needle => none
+    :nothing => Finding { title, detail: "Nothing is holding it, so it can run.", is_fault: true }
+    :hook => Finding {
+      title,
+      detail: "It would slide off as you put the hook down.",
+      is_fault: true,
+    }
+    :pin => Finding {
+      title: "Pinned loop in column {at + 1}",
+      detail: "It’s safe there. Move it to the needle before you knit on.",
+      is_fault: false,
+    }
+  }
+}
+
+fn about_unraveling(swatch: Swatch, at: ColumnIndex) -> Finding? {
+  undone = unraveling.of_column(swatch, at)
+  if undone.unnecessary() == 0 { return none }
+
+  column = swatch.columns[at]
+  var reasons = List<Text>()
+  if column.original == swatch.pattern.column(at) {
+    reasons.push("There was nothing wrong with it.")
+  } else if undone.too_deep > 0 {
+    reasons.push("It went {undone.too_deep.with_noun("row", "rows")} lower than it had to.")
+  }
+
+  if undone.redone > 0 {
+    reasons.push(
+      "{undone.redone.with_noun("stitch", "stitches")} that you’d hooked up came out again."
+    )
+  }
+
+  if column.ran > 0 {
+    reasons.push("It ran {column.ran.with_noun("row", "rows")} for want of a pin.")
+  }
+
+  Finding {
+    title: "Unnecessary unraveling in column {at + 1}",
+    detail: reasons.join(" "),
+    is_fault: false,
+  }
+}

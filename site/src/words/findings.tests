@@ -1,0 +1,47 @@
+import ../rules/coach
+import ../rules/helpers { worked }
+import ../rules/swatch { Move, Setup }
+
+fn titles(swatch: Swatch) -> List<Text> { of(swatch).map(finding => finding.title) }
+
+test "each kind of fault is named with its rows" {
+  swatch = worked(:stockinette, :dropped, 2, [
+    :hook(:front), :twist, :pull(4), :pull(3), :pull(6), :hook(:rear), :pull(7),
+  ])
+  expect titles(swatch) == [
+    "Loose strands in column 5, rows 9 and 10",
+    "Skipped strand in column 5, row 6",
+    "Strands out of order in column 5, rows 4 and 5",
+    "Reversed stitch in column 5, row 8",
+    "Twisted stitch in column 5, row 3",
+    "Unsecured loop in column 5",
+  ]
+}
+
+test "unnecessary unraveling is explained by its cause" {
+  var swatch = worked(:stockinette, :dropped, 8, [:hook(:front), :pull(9), :release])
+  swatch.make(:release, 0)
+  swatch.make(:release, 0)
+  expect of(swatch).filter(finding => not finding.is_fault).map(finding => finding.detail) == [
+    "There was nothing wrong with it.",
+    "It went 2 rows lower than it had to. 1 stitch that you’d hooked up came out again. "
+      + "It ran 2 rows for want of a pin.",
+  ]
+}
+
+test "a fault is listed exactly when the repair fails" (
+  setup: Setup,
+  at: ColumnIndex,
+  mess: List<Move>,
+) {
+  var swatch = Swatch(setup)
+  for move in mess {
+    if swatch.refusal(move, at) is none { swatch.make(move, at) }
+  }
+
+  loop {
+    expect of(swatch).any(finding => finding.is_fault) != verdict.passes(swatch)
+    advice = coach.advise(swatch) else break
+    swatch.make(advice.move, advice.at)
+  }
+}
