@@ -1,7 +1,9 @@
 import site
 import widgets/tooltips
 import ./address
+import ./bench
 import ./course/lessons
+import ./debrief { Debrief }
 import ./masthead { Masthead }
 import ./reading { Reading }
 import ./stage { Commentary, Stage }
@@ -15,7 +17,9 @@ view Page() {
     <main class="bench">
       <Brief/>
       <div class="mat"><Stage/><Commentary/></div>
-      <div class="beside"><Toolbox/><Reading/></div>
+      <div class="beside">
+        if bench.is_debriefing { <Debrief/> } else { <Toolbox/><Reading/> }
+      </div>
     </main>
     <tooltips.Tooltips/>
   </div>

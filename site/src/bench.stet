@@ -11,6 +11,7 @@ pub var piece = Swatch(address.exercise.setup)
 pub var selected: ColumnIndex? = none
 
 pub var remark = remarks.opening
+pub var is_debriefing = false
 
 var history = undo.History<Swatch>.new()
 
@@ -26,6 +27,7 @@ pub fn start_over() {
   @piece = Swatch(address.exercise.setup)
   @selected = none
   @remark = remarks.opening
+  @is_debriefing = false
   @history.clear()
 }
 
@@ -54,4 +56,14 @@ pub fn make(move: Move) {
 
 pub fn take_back() {
   if @history.undo(edit @piece) { @remark = Remark { text: "You took back your last move." } }
+}
+
+pub fn check() {
+  @is_debriefing = true
+  @remark = remarks.at_debrief(@piece)
+}
+
+pub fn keep_working() {
+  @is_debriefing = false
+  @remark = if @selected is some(at) { remarks.about_column(@piece, at) } else { remarks.opening }
 }

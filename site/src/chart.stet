@@ -2,6 +2,8 @@
 // the right. A knit is a blank square, and a purl is a dot.
 import ./rules/pattern { Pattern }
 import ./rules/stitch { ColumnIndex, Row, column_count, row_count }
+import ./rules/swatch { Swatch }
+import ./rules/verdict { Fault }
 
 const cell = 18
 
@@ -18,6 +20,33 @@ pub view PatternChart(pattern: Pattern, outlined: ColumnIndex? = none) {
       <rect class="outline" x={left_of(at)} width={cell} height={cell * row_count} rx="3"/>
     }
   </Grid>
+}
+
+// The swatch as it is. A square that differs from the pattern is dark.
+pub view RepairChart(swatch: Swatch) {
+  <Grid class="repair-chart" aria-label="Chart of your repair">
+    for at, column in swatch.columns key at {
+      for row in 0..row_count {
+        fault = verdict.fault_at(swatch, at, row)
+        <Square at={at} row={row} class.faulty={fault is not none}>
+          if fault is some(found) and symbol_for(found) is some(symbol) {
+            <path class="symbol" d={symbol}/>
+          } else if column.stitches.any(it => it.strand == row and it.kind == :purl) {
+            <circle class="purl" r="3"/>
+          }
+        </Square>
+      }
+    }
+  </Grid>
+}
+
+// A strand is a bar, a twist is a cross, and a change of order is a double arrow. A reversed stitch
+// shows as the knit or purl that it is.
+table symbol_for(fault: Fault) -> Str? {
+  :unworked or :skipped => "M-5 0H5"
+  :twisted              => "M-4 -4L4 4M4 -4L-4 4"
+  :out_of_order         => "M0 -6V6M-3 -3L0 -6L3 -3M-3 3L0 6L3 3"
+  :reversed             => none
 }
 
 fn left_of(at: ColumnIndex) -> Int { (column_count - 1 - at) * cell }

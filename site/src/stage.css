@@ -17,6 +17,7 @@ svg { display: block; width: 100% }
 .facing b { color: #fff }
 
 .veil { fill: #1b1f3055 }
+.fault-mark { fill: none; stroke: #fff; stroke-width: 3; filter: drop-shadow(0 0 3px #000) }
 .loose-ring { fill: none; stroke: #fff; stroke-width: 2.5; stroke-dasharray: 2 7; stroke-linecap: round }
 
 .row-number {
@@ -49,8 +50,9 @@ svg { display: block; width: 100% }
 }
 
 .column span { margin-bottom: calc(6 * var(--unit)); font-weight: 700 }
-.column:hover { box-shadow: 0 0 0 1px #fff4 }
-.column[aria-pressed="true"] { color: #fff; box-shadow: 0 0 0 1.5px #fffa }
+.work .column:disabled { opacity: 1; cursor: default }
+.column:enabled:hover { box-shadow: 0 0 0 1px #fff4 }
+.column:enabled[aria-pressed="true"] { color: #fff; box-shadow: 0 0 0 1.5px #fffa }
 
 .strand { top: calc((var(--y) - 20) * var(--unit)); height: calc(46 * var(--unit)) }
 .work .strand:hover { background: #ffffff2e }
@@ -82,6 +84,7 @@ svg { display: block; width: 100% }
   line-height: 1.35;
 }
 
+.tone-praise { background: #bfe8cf; color: #0d3322 }
 .tone-caution { background: #ffdf9e; color: #3d2600 }
 
 /* Each face has its own animation, so that turning the work starts one. */

@@ -4,6 +4,7 @@ import ./motion
 import ./picture/knitting { Knitting }
 import ./picture/layout
 import ./rules/stitch { ColumnIndex, column_count, row_count }
+import ./rules/verdict
 
 pub view Stage() {
   <div class="stage">
@@ -11,11 +12,17 @@ pub view Stage() {
     <div class="work showing-{bench.piece.facing.name}">
       <svg viewBox="0 0 {layout.width} {layout.height}" role="img" aria-label="The swatch">
         <Knitting swatch={bench.piece} spans={motion.spans}/>
-        if bench.selected is some(at) { <Veil except={at}/> }
+        if bench.is_debriefing {
+          <FaultMarks/>
+        } else if bench.selected is some(at) {
+          <Veil except={at}/>
+        }
         <LooseLoopRings/>
       </svg>
       for at in 0..column_count { <ColumnButton at={at}/> }
-      if bench.selected is some(at) and bench.piece.columns[at].hold == :hook {
+      if not bench.is_debriefing
+          and bench.selected is some(at)
+          and bench.piece.columns[at].hold == :hook {
         <StrandButtons at={at}/>
       }
     </div>
@@ -37,9 +44,17 @@ view Veil(except: ColumnIndex) {
   <rect class="veil" x={@left + layout.stitch_width} width={layout.width} height={layout.height}/>
 }
 
+view FaultMarks() {
+  for at in 0..column_count {
+    for row in 0..row_count if verdict.fault_at(bench.piece, at, row) is not none {
+      <ellipse class="fault-mark" cx={column_x(at)} cy={layout.row_y(row) + 7.0} rx="36" ry="23"/>
+    }
+  }
+}
+
 view LooseLoopRings() {
   for at, column in bench.piece.columns key at {
-    if column.hold == :nothing {
+    if column.hold == :nothing or (bench.is_debriefing and not column.is_secured()) {
       center = knitting.loop_center(bench.piece, at)
       <circle class="loose-ring" cx={center.x} cy={center.y} r="33"/>
     }
@@ -52,6 +67,7 @@ view ColumnButton(at: ColumnIndex) {
     style.--x={column_x(at)}
     aria-label="Column {at + 1}"
     aria-pressed={bench.selected == at}
+    disabled={bench.is_debriefing}
     on.click={bench.select(at)}
   >
     <span>"{at + 1}"</span>

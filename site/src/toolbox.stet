@@ -25,6 +25,7 @@ pub view Toolbox() {
       <button disabled={not bench.can_undo} on.click={bench.take_back()}>
         <Icon name={icons.undo_2}/>"Undo"
       </button>
+      <button class="primary" on.click={bench.check()}>"Check my repair"</button>
     </div>
   </section>
 }

@@ -17,10 +17,6 @@ fn follow(edit swatch: Swatch) -> List<Move> {
   moves
 }
 
-fn wasted(swatch: Swatch) -> Int {
-  unraveling.of_each_column(swatch).sum(it => it.unnecessary())
-}
-
 test "a twisted stitch is turned on the hook, and isn't undone" {
   var swatch = worked(:garter, :twisted, 7, [])
   expect follow(edit swatch)
@@ -38,13 +34,13 @@ test "the coach mends every single mistake without waste" {
 
   expect not verdict.passes(swatch)
   _ = follow(edit swatch)
-  expect verdict.passes(swatch) and wasted(swatch) == 0
+  expect verdict.passes(swatch) and unraveling.total_unnecessary(swatch) == 0
 }
 
 test "the coach mends several mistakes without waste" (setup: Setup) {
   var swatch = Swatch(setup)
   _ = follow(edit swatch)
-  expect verdict.passes(swatch) and wasted(swatch) == 0
+  expect verdict.passes(swatch) and unraveling.total_unnecessary(swatch) == 0
 }
 
 test "the coach gets out of any mess, and lets nothing run" (

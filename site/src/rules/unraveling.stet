@@ -52,3 +52,7 @@ pub fn of_column(swatch: Swatch, at: ColumnIndex) -> Unraveling {
 pub fn of_each_column(swatch: Swatch) -> List<Unraveling> {
   List.filled_by(column_count, at => of_column(swatch, at))
 }
+
+pub fn total_unnecessary(swatch: Swatch) -> Int {
+  of_each_column(swatch).sum(it => it.unnecessary())
+}

@@ -6,7 +6,7 @@ import ../rules/swatch { Move, Refusal, Swatch }
 import ../rules/verdict
 import ./lists { numbered }
 
-pub type Tone = news | caution
+pub type Tone = news | caution | praise
 
 pub data Remark { text: Text, tone: Tone = :news }
 
@@ -27,6 +27,17 @@ table whereabouts(hold: Hold) -> Str {
   :pin     => "on a pin"
   :hook    => "on the hook"
   :nothing => "with nothing holding it"
+}
+
+pub fn at_debrief(swatch: Swatch) -> Remark {
+  if verdict.passes(swatch) {
+    return Remark {
+      text: "Every stitch matches, and every loop is secure. Nobody will ever know.",
+      tone: :praise,
+    }
+  }
+
+  Remark { text: "The marks on the swatch show what still needs your attention." }
 }
 
 pub fn refused(refusal: Refusal) -> Remark { Remark { text: reason(refusal), tone: :caution } }

@@ -1,0 +1,69 @@
+import test_tabs { BrowserTab, css, open_tab }
+import ./steps { click_each, pull, release }
+
+with test_tabs
+
+fn summary(tab: BrowserTab) -> List<Text> { tab.texts(css(".debrief h3, .figures dd")) }
+
+test "a tidy repair passes, and leads to the next lesson" {
+  tab = open_tab("/?lesson=3")
+  tab.click("Column 3")
+  release(tab, 4)
+  click_each(tab, ["Hook from the front", "Twist"])
+  pull(tab, [7, 8, 9, 10])
+  click_each(tab, ["Onto the needle", "Check my repair"])
+  expect summary(tab) == ["Mended, without a stitch wasted", "90 of 90", "9 of 9", "4 (4 needed)"]
+  expect tab.count(css(".findings li, .faulty, .fault-mark")) == 0
+  tab.click("Next lesson")
+  expect tab.texts(css(".lesson[aria-current]")) == ["4"] and tab.is_visible("Check my repair")
+}
+
+test "a repair that went too deep passes, and is told by how much" {
+  tab = open_tab("/?lesson=2")
+  tab.click("Column 7")
+  release(tab, 6)
+  tab.click("Hook from the front")
+  pull(tab, [5, 6, 7, 8, 9, 10])
+  click_each(tab, ["Onto the needle", "Check my repair"])
+  expect summary(tab) == ["Mended, the long way round", "90 of 90", "9 of 9", "6 (4 needed)"]
+  expect tab.texts(css(".findings li > *"))
+    == ["Unnecessary unraveling in column 7", "It went 2 rows lower than it had to."]
+}
+
+test "a skipped strand fails, and is marked on the chart and on the turned swatch" {
+  tab = open_tab("/?lesson=2")
+  tab.click("Column 7")
+  release(tab, 4)
+  tab.click("Hook from the front")
+  pull(tab, [7, 9, 10])
+  click_each(tab, ["Onto the needle", "Turn the work", "Check my repair"])
+  expect summary(tab) == ["Not mended yet", "89 of 90", "9 of 9", "4 (4 needed)"]
+  expect tab.texts(css(".findings b")) == ["Skipped strand in column 7, row 8"]
+  expect tab.attribute(css(".faulty"), "transform") == "translate(45 45)"
+  expect tab.attribute(css(".fault-mark"), "cx") == "488"
+  expect tab.attribute(css(".fault-mark"), "cy") == "189"
+  expect not tab.is_visible("Next lesson")
+}
+
+test "a loop that's left on the hook fails, and the learner can go back and secure it" {
+  tab = open_tab("/")
+  click_each(tab, ["Column 5", "Hook from the front"])
+  pull(tab, [7, 8, 9, 10])
+  tab.click("Check my repair")
+  expect summary(tab) == ["Not mended yet", "90 of 90", "8 of 9", "0 (0 needed)"]
+  expect tab.texts(css(".findings b")) == ["Unsecured loop in column 5"]
+  expect tab.count(css(".loose-ring")) == 1
+  click_each(tab, ["Keep working", "Pin the loop", "Check my repair"])
+  expect summary(tab)[0] == "Mended, without a stitch wasted"
+  expect tab.texts(css(".findings b")) == ["Pinned loop in column 5"]
+}
+
+test "the repair's chart has the stitches as they are, and Start over restores the mistake" {
+  tab = open_tab("/?lesson=4")
+  click_each(tab, ["Column 2", "Release a row", "Hook from the rear", "Check my repair"])
+  expect tab.count(css(".pattern-chart .purl")) == 30
+    and tab.count(css(".repair-chart .purl")) == 28
+  expect tab.count(css(".strand")) == 0
+  click_each(tab, ["Start over", "Check my repair"])
+  expect tab.texts(css(".findings b")) == ["Reversed stitch in column 8, row 7"]
+}
