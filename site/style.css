@@ -9,6 +9,7 @@
   --rule: light-dark(#d9cbb6, #464253);
 }
 
+h2, h3 { font-family: var(--font-heading); letter-spacing: 0 }
 html, body { background: light-dark(#f8f2e8, #14131a) }
 
 :where(button:not(.plain, .primary, .ghost), .button:not(.primary)) {

@@ -27,5 +27,15 @@ li { background: light-dark(#fcf0d2, #43381d) }
 li.fault { background: light-dark(#fbe4e4, #4a232c) }
 .tip { background: light-dark(#e3f3e8, #1f3d31) }
 
-footer { display: flex; gap: 0.4rem }
+/* The way onward stays in sight, however many findings there are. */
+.debrief footer {
+  position: sticky;
+  bottom: 0;
+  display: flex;
+  gap: 0.4rem;
+  margin-block: -0.5rem;
+  padding-block: 0.5rem;
+  background: var(--paper);
+}
+
 footer > * { flex: 1; min-height: 2.6rem }

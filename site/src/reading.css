@@ -13,5 +13,5 @@ h3 small { display: block; color: var(--muted-foreground); font: 0.75rem/1.3 var
 p { align-self: center; margin: 0 0 0 0.5rem }
 
 /* Each line is as tall as a row of the chart. */
-ul { margin: 0.125rem 0 0; padding: 0; list-style: none; font-size: 0.8rem }
+ul { margin: 0; padding: 0.125rem 0 0; list-style: none; font-size: 0.8rem }
 li { height: 1.125rem; margin: 0; line-height: 1.125rem; box-shadow: 0 1px color-mix(in srgb, var(--rule) 45%, transparent) }

@@ -13,10 +13,10 @@
 .work { position: relative }
 svg { display: block; width: 100% }
 
-.facing { position: absolute; margin: 0; top: calc(7 * var(--unit)); left: calc(16 * var(--unit)) }
+.facing { position: absolute; z-index: 1; margin: 0; top: calc(7 * var(--unit)); left: calc(16 * var(--unit)) }
 .facing b { color: #fff }
 
-.veil { fill: #1b1f3055 }
+.veil { fill: #1b1f3033 }
 .fault-mark { fill: none; stroke: #fff; stroke-width: 3; filter: drop-shadow(0 0 3px #000) }
 .loose-ring { fill: none; stroke: #fff; stroke-width: 2.5; stroke-dasharray: 2 7; stroke-linecap: round }
 

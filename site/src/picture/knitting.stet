@@ -17,15 +17,21 @@ pub fn loop_center(swatch: Swatch, at: ColumnIndex) -> Point {
 }
 
 pub view Knitting(swatch: Swatch, spans: [Span]) {
+  live hooked = swatch.columns.find_where(column => column.hold == :hook)
+
   <fabric.Layers spans={spans} to={above_needle}/>
   <tools.Needle points_right={swatch.facing == :right}/>
   <fabric.Layers spans={spans} from={above_needle} to={above_tools}/>
   for at, column in swatch.columns key at {
-    match column.hold {
-      :hook => <tools.Hook at={loop_center(swatch, at)} is_behind={swatch.hook_side == :rear}/>
-      :pin => <tools.Pin at={loop_center(swatch, at)}/>
-      :needle | :nothing => {}
-    }
+    if column.hold == :pin { <tools.Pin at={loop_center(swatch, at)}/> }
+  }
+  if @hooked is some(at) and swatch.hook_side == :front {
+    <tools.Hook at={loop_center(swatch, at)} is_behind={false}/>
   }
   <fabric.Layers spans={spans} from={above_tools}/>
+
+  // From the rear, the hook's tip comes out in front of the loop.
+  if @hooked is some(at) and swatch.hook_side == :rear {
+    <tools.Hook at={loop_center(swatch, at)} is_behind={true}/>
+  }
 }

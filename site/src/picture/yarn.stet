@@ -117,9 +117,9 @@ fn half_loop(it: Loop, row: Row, side: F64) -> List<Point> {
 
   if it.is_twisted {
     // The legs change places, and one passes over the other.
-    foot = Point { x: 6.0 * side, y: foot.y + 2.0, z: foot.z }
-    neck = Point { x: -16.0 * side, y: y + 21.0, z: 0.9 * forward + 0.2 * side }
-    leg = Point { x: 5.0 * side, y: leg.y - 4.0, z: leg.z + 0.25 * forward + 0.3 * side }
+    foot = Point { x: -14.0 * side, y: foot.y + 1.0, z: foot.z }
+    neck = Point { x: -17.0 * side, y: y + 21.0, z: 1.1 * forward }
+    leg = Point { x: 4.0 * side, y: leg.y - 2.0, z: 1.2 * forward + 0.2 * side }
   }
 
   corner = Point { x: shoulder.x * 0.68, y: top.y + 5.0, z: top.z * 0.8 + shoulder.z * 0.4 }
