@@ -30,3 +30,6 @@ html, body { background: light-dark(#f8f2e8, #14131a) }
 .dye-8 { --dye: #e57d8e }
 .dye-9 { --dye: #c98ac0 }
 .dye-10 { --dye: #a89ae0 }
+
+/* This rings whatever the coach is pointing at. */
+button.advised { outline: 3px solid #3d9bea; outline-offset: 1px }

@@ -2,6 +2,7 @@ import site
 import widgets/tooltips
 import ./address
 import ./bench
+import ./coaching { Coach }
 import ./course/lessons
 import ./debrief { Debrief }
 import ./masthead { Masthead }
@@ -18,7 +19,7 @@ view Page() {
       <Brief/>
       <div class="mat"><Stage/><Commentary/></div>
       <div class="beside">
-        if bench.is_debriefing { <Debrief/> } else { <Toolbox/><Reading/> }
+        if bench.is_debriefing { <Debrief/> } else { <Coach/><Toolbox/><Reading/> }
       </div>
     </main>
     <tooltips.Tooltips/>

@@ -38,9 +38,10 @@ svg { display: block; width: 100% }
   padding: 0;
   border-radius: calc(16 * var(--unit));
   background: none;
-  outline-color: #fff;
   cursor: pointer;
 }
+
+.work button:focus-visible { outline-color: #fff }
 
 .column {
   top: calc(32 * var(--unit));

@@ -1,5 +1,6 @@
 // The swatch on its mat, with the buttons that lie over it.
 import ./bench
+import ./coaching
 import ./motion
 import ./picture/knitting { Knitting }
 import ./picture/layout
@@ -64,6 +65,7 @@ view LooseLoopRings() {
 view ColumnButton(at: ColumnIndex) {
   <button
     class="plain column"
+    class.advised={coaching.column == at}
     style.--x={column_x(at)}
     aria-label="Column {at + 1}"
     aria-pressed={bench.selected == at}

@@ -1,6 +1,7 @@
 // The buttons for each move. One that can't be used is dimmed, and says why when it's pressed.
 import icons { Icon }
 import ./bench
+import ./coaching
 import ./rules/stitch { Row, Side, Stitch, row_count }
 import ./rules/swatch { Move }
 
@@ -65,6 +66,7 @@ view Tool(move: Move, children: view(), ...button) {
   live is_possible = move == :turn or (bench.selected is not none and @refusal is none)
 
   <button
+    class.advised={coaching.move == move}
     class.dimmed={not @is_possible and not @is_in_use}
     aria-pressed={if move is :hook(_) | :pin | :needle { @is_in_use }}
     on.click={bench.make(move)}

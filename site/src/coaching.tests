@@ -1,0 +1,41 @@
+import test_tabs { BrowserTab, css, open_tab }
+import ./steps { click_each }
+
+with test_tabs
+
+// Presses whatever the coach rings until it rings nothing, and returns all that it said.
+fn follow(tab: BrowserTab) -> List<Text> {
+  var said = tab.texts(css(".hint"))
+  while tab.count(css(".advised")) > 0 {
+    tab.click(css(".advised"))
+    said += tab.texts(css(".hint"))
+  }
+
+  said
+}
+
+test "the coach starts the first lesson, and talks the learner back from a skipped strand" {
+  tab = open_tab("/")
+  expect tab.name_of(css(".advised")) == "Column 5"
+  click_each(tab, ["Column 5", "Hook from the front", "Pull row 7", "Pull row 8", "Pull row 10"])
+  click_each(tab, ["Turn the work", "Column 1"])
+  expect follow(tab) == [
+    "Column 5 isn’t back on the needle. Choose it on the swatch.",
+    "To reach the mistake, release this column until the live loop is in row 8.",
+    "Row 9 should be a purl on this face, so hook the loop from the rear.",
+    "The lowest loose strand belongs to row 9. Pull it through.",
+    "The lowest loose strand belongs to row 10. Pull it through.",
+    "No strands are left. Put the loop onto the needle.",
+    "That all looks right. Check your repair.",
+  ]
+}
+
+test "in each later lesson the coach waits to be asked, and then leads to a tidy repair" {
+  set_time_limit(120s)
+  tab = open_tab("/?lesson={each(2..=8)}")
+  expect tab.count(css(".advised")) == 0
+  tab.click("Coach")
+  _ = follow(tab)
+  tab.click("Check my repair")
+  expect tab.is_visible("Mended, without a stitch wasted")
+}
