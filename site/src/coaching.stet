@@ -1,4 +1,5 @@
-// The coach's switch, and what the coach is pointing at.
+// Whether the coach is on, and what the coach is pointing at.
+import icons { Icon }
 import ./address
 import ./bench
 import ./rules/coach
@@ -28,7 +29,9 @@ pub live move: Move? = if @column is none { @advice?.move } else { none }
 
 pub view Coach() {
   <div class="coach" class.on={@is_on}>
-    <label><input type="checkbox" role="switch" checked={edit @is_on}/>"Coach"</label>
+    <button aria-pressed={@is_on} on.click={@is_on = not @is_on}>
+      <Icon name={if @is_on { icons.lightbulb } else { icons.lightbulb_off }}/>"Coach"
+    </button>
     <p class="hint" aria-live="polite">{hint()}</p>
   </div>
 }
