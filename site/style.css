@@ -6,6 +6,7 @@
   --font-heading: "Iowan Old Style", "Palatino Linotype", Palatino, Georgia, serif;
   --radius: 10px;
   --paper: light-dark(#fffdf9, #24222d);
+  --recess: light-dark(#f0e8da, #1e1c26);
   --rule: light-dark(#d9cbb6, #464253);
 }
 

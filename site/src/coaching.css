@@ -5,7 +5,7 @@
   min-height: 3.4rem;
   padding: 0.25rem 0.6rem;
   border-radius: var(--radius);
-  background: light-dark(#f0e8da, #1e1c26);
+  background: var(--recess);
 }
 
 .on { background: light-dark(#dcecfa, #1d3247) }
