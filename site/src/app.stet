@@ -5,6 +5,7 @@ import ./bench
 import ./coaching { Coach }
 import ./course/lessons
 import ./debrief { Debrief }
+import ./keys
 import ./masthead { Masthead }
 import ./reading { Reading }
 import ./stage { Commentary, Stage }
@@ -13,7 +14,7 @@ import ./toolbox { Toolbox }
 const config = site.Config { base: "./" }
 
 view Page() {
-  <div class="page">
+  <div class="page" on.keydown={keys.press(event)}>
     <Masthead/>
     <main class="bench">
       <Brief/>
