@@ -36,6 +36,8 @@ pub fn select(at: ColumnIndex) {
   @remark = remarks.about_column(@piece, at)
 }
 
+pub fn can_release() -> Bool { @selected is some(at) and @piece.refusal(:release, at) is none }
+
 pub fn make(move: Move) {
   if @selected is none and move != :turn {
     @remark = remarks.no_column

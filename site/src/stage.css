@@ -55,6 +55,27 @@ svg { display: block; width: 100% }
 .column:enabled:hover { box-shadow: 0 0 0 1px #fff4 }
 .column:enabled[aria-pressed="true"] { color: #fff; box-shadow: 0 0 0 1.5px #fffa }
 
+.loop-grip {
+  position: absolute;
+  top: calc((var(--y) - 23) * var(--unit));
+  left: calc((var(--x) - 32) * var(--unit));
+  display: grid;
+  place-content: center end;
+  width: calc(80 * var(--unit));
+  height: calc(46 * var(--unit));
+  cursor: grab;
+  touch-action: none;
+}
+
+.loop-grip :global(svg) {
+  width: 1.65em;
+  height: 1.65em;
+  padding: 0.2em;
+  border-radius: 50%;
+  background: #fff;
+  color: #1b1f30;
+}
+
 .strand { top: calc((var(--y) - 20) * var(--unit)); height: calc(46 * var(--unit)) }
 .work .strand:hover { background: #ffffff2e }
 

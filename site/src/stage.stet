@@ -1,6 +1,7 @@
 // The swatch on its mat, with the buttons that lie over it.
 import ./bench
 import ./coaching
+import ./grip { Grip }
 import ./motion
 import ./picture/knitting { Knitting }
 import ./picture/layout
@@ -21,10 +22,10 @@ pub view Stage() {
         <LooseLoopRings/>
       </svg>
       for at in 0..column_count { <ColumnButton at={at}/> }
-      if not bench.is_debriefing
-          and bench.selected is some(at)
-          and bench.piece.columns[at].hold == :hook {
-        <StrandButtons at={at}/>
+      if not bench.is_debriefing and bench.selected is some(at) {
+        center = knitting.loop_center(bench.piece, at)
+        <Grip key={at} class="loop-grip" style.--x={center.x} style.--y={center.y}/>
+        if bench.piece.columns[at].hold == :hook { <StrandButtons at={at}/> }
       }
     </div>
     for row in 0..row_count {
