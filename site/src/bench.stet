@@ -1,8 +1,10 @@
 // The repair that's in progress.
 import extra/undo
 import ./address
+import ./progress
 import ./rules/stitch { ColumnIndex }
 import ./rules/swatch { Move, Swatch }
+import ./rules/verdict
 import ./words/remarks { Remark }
 
 pub var piece = Swatch(address.exercise.setup)
@@ -63,6 +65,7 @@ pub fn take_back() {
 pub fn check() {
   @is_debriefing = true
   @remark = remarks.at_debrief(@piece)
+  if verdict.passes(@piece) { progress.record_pass(address.lesson) }
 }
 
 pub fn keep_working() {

@@ -3,6 +3,7 @@ h1 { margin: 0 auto 0 0; font-size: 1.55rem; font-style: italic; color: var(--pr
 nav { display: flex; align-items: center; gap: 0.4rem }
 
 .lesson {
+  position: relative;
   display: grid;
   place-items: center;
   width: 2.1rem;
@@ -17,6 +18,17 @@ nav { display: flex; align-items: center; gap: 0.4rem }
 }
 
 .lesson[aria-current] { background: var(--dye); color: #1b1420; box-shadow: 0 0 0 2px var(--foreground) }
+
+.tick {
+  position: absolute;
+  inset: -0.4rem -0.4rem auto auto;
+  display: grid;
+  padding: 2px;
+  border-radius: 50%;
+  background: #1d6b4c;
+  color: #fff;
+  font-size: 0.65rem;
+}
 
 @media (max-width: 30rem) {
   h1 { font-size: 1.25rem }

@@ -1,6 +1,8 @@
 // The page's title, and the ways to choose an exercise.
+import icons { Icon }
 import ./address
 import ./course/lessons
+import ./progress
 
 pub view Masthead() {
   <header>
@@ -14,14 +16,17 @@ pub view Masthead() {
 
 view LessonLink(number: lessons.Number) {
   live title = lessons.numbered(number).title
+  live is_done = progress.has_passed(number)
 
   <a
     class="lesson dye-{number + 1}"
+    class.done={@is_done}
     href={address.of_lesson(number)}
-    aria-label="Lesson {number}: {@title}"
+    aria-label="Lesson {number}: {@title}{if @is_done { ", passed" } else { "" }}"
     aria-current={if address.lesson == number { "page" }}
     data-tip={@title}
   >
     "{number}"
+    if @is_done { <span class="tick"><Icon name={icons.check}/></span> }
   </a>
 }
