@@ -1,10 +1,47 @@
 // The page's address says which exercise is open, so that each one can be linked to.
 import router
 import ./course/lessons
+import ./course/practice { ColumnNumber, OwnMistake, RowsDown }
+import ./rules/column { Flaw }
+import ./rules/pattern { Pattern }
 
-pub live lesson: lessons.Number = lessons.Number.of(number_called("lesson") else 1) else 1
-pub live exercise = lessons.numbered(@lesson)
+pub live own_mistake = read_own_mistake()
+live mystery_seed = number_called("mystery")
+
+// An address that can't be understood opens the first lesson.
+live lesson_number: lessons.Number = lessons.Number.of(number_called("lesson") else 1) else 1
+
+pub live lesson: lessons.Number? = if @own_mistake is none and @mystery_seed is none {
+  @lesson_number
+} else {
+  none
+}
+
+pub live exercise = if @own_mistake is some(described) {
+  practice.own(described)
+} else if @mystery_seed is some(seed) {
+  practice.mystery(seed)
+} else {
+  lessons.numbered(@lesson_number)
+}
+
+fn read_own_mistake() -> OwnMistake? {
+  OwnMistake {
+    pattern: try Pattern.from_name(try router.query("pattern")),
+    flaw: try Flaw.from_name(try router.query("stitch")),
+    column: try ColumnNumber.of(try number_called("column")),
+    rows_down: try RowsDown.of(try number_called("down")),
+  }
+}
 
 fn number_called(name: Str) -> Int? { (try router.query(name)).to_int() }
 
 pub fn of_lesson(number: Int) -> Href { "?lesson={number}" }
+
+pub fn open_own(it: OwnMistake) {
+  router.push(
+    "?pattern={it.pattern.name}&stitch={it.flaw.name}&column={it.column}&down={it.rows_down}"
+  )
+}
+
+pub fn open_mystery() { router.push("?mystery={Random.below(1_000_000)}") }

@@ -20,10 +20,6 @@
 
 .beside { display: grid; gap: 0.9rem }
 
-.brief h2 { margin: 0 0 0.3rem; font-size: 1.7rem; line-height: 1.1 }
-.brief small { margin-left: 0.4rem; color: var(--muted-foreground); font: 0.8rem var(--font-sans); letter-spacing: 0; white-space: nowrap }
-.brief p { margin: 0; font-size: 0.97rem; line-height: 1.4 }
-
 @media (max-width: 54rem) {
   .page { padding: 0.6rem 0.75rem 1.5rem }
   .bench { grid-template: none / minmax(0, 40rem); justify-content: center; gap: 0.75rem }

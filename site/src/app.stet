@@ -1,9 +1,9 @@
 import site
+import widgets/toasts
 import widgets/tooltips
-import ./address
 import ./bench
+import ./brief { Brief }
 import ./coaching { Coach }
-import ./course/lessons
 import ./debrief { Debrief }
 import ./keys
 import ./masthead { Masthead }
@@ -23,16 +23,7 @@ view Page() {
         if bench.is_debriefing { <Debrief/> } else { <Coach/><Toolbox/><Reading/> }
       </div>
     </main>
+    <toasts.ToastList/>
     <tooltips.Tooltips/>
   </div>
-}
-
-view Brief() {
-  <section class="brief">
-    <h2>
-      {address.exercise.title}
-      <small>" Lesson {address.lesson} of {lessons.count}"</small>
-    </h2>
-    <p>{address.exercise.brief}</p>
-  </section>
 }

@@ -38,7 +38,9 @@ pub fn select(at: ColumnIndex) {
   @remark = remarks.about_column(@piece, at)
 }
 
-pub fn can_release() -> Bool { @selected is some(at) and @piece.refusal(:release, at) is none }
+pub fn can_release() -> Bool {
+  @selected is some(at) and @piece.refusal(:release, at) is none
+}
 
 pub fn make(move: Move) {
   if @selected is none and move != :turn {
@@ -65,7 +67,7 @@ pub fn take_back() {
 pub fn check() {
   @is_debriefing = true
   @remark = remarks.at_debrief(@piece)
-  if verdict.passes(@piece) { progress.record_pass(address.lesson) }
+  if verdict.passes(@piece) and address.lesson is some(number) { progress.record_pass(number) }
 }
 
 pub fn keep_working() {

@@ -78,8 +78,10 @@ view Onward(has_passed: Bool) {
     <button on.click={bench.start_over()}>"Start over"</button>
     if not has_passed {
       <button class="primary" on.click={bench.keep_working()}>"Keep working"</button>
-    } else if address.lesson < lessons.count {
-      <a class="button primary" href={address.of_lesson(address.lesson + 1)}>"Next lesson"</a>
+    } else if address.lesson is some(number) and number < lessons.count {
+      <a class="button primary" href={address.of_lesson(number + 1)}>"Next lesson"</a>
+    } else {
+      <button class="primary" on.click={address.open_mystery()}>"Try a mystery swatch"</button>
     }
   </footer>
 }

@@ -1,6 +1,6 @@
 header { display: flex; flex-wrap: wrap; align-items: center; gap: 0.5rem 1.25rem; margin-bottom: 0.75rem }
 h1 { margin: 0 auto 0 0; font-size: 1.55rem; font-style: italic; color: var(--primary-text) }
-nav { display: flex; align-items: center; gap: 0.4rem }
+nav, .more { display: flex; align-items: center; gap: 0.4rem }
 
 .lesson {
   position: relative;
@@ -32,5 +32,6 @@ nav { display: flex; align-items: center; gap: 0.4rem }
 
 @media (max-width: 30rem) {
   h1 { font-size: 1.25rem }
+  .more, .more button { flex: 1 1 auto }
   nav { flex-basis: 100%; justify-content: space-between; gap: 0 }
 }

@@ -1,17 +1,26 @@
 // The page's title, and the ways to choose an exercise.
 import icons { Icon }
 import ./address
+import ./composer { Composer }
 import ./course/lessons
 import ./progress
 
 pub view Masthead() {
+  var is_composing = false
+
   <header>
     <h1>"Rescuing a Knitting Mistake"</h1>
     <nav aria-label="Lessons">
       <span class="muted wide-only" aria-hidden="true">"Lessons"</span>
       for number in 1..=lessons.count { <LessonLink number={number}/> }
     </nav>
+    <div class="more">
+      <button on.click={@is_composing = true}>
+        <Icon name={icons.volleyball}/>"Your own mistake"
+      </button>
+    </div>
   </header>
+  if @is_composing { <Composer on.close={@is_composing = false}/> }
 }
 
 view LessonLink(number: lessons.Number) {

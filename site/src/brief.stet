@@ -1,0 +1,28 @@
+// Says what the open exercise is about.
+import browser { window }
+import router
+import widgets/toasts
+import ./address
+import ./course/lessons
+
+pub view Brief() {
+  <section class="brief">
+    <h2>{address.exercise.title}</h2>
+    if address.lesson is some(number) {
+      <small>"Lesson {number} of {lessons.count}"</small>
+    } else {
+      <button class="small" on.click={copy_link()}>"Copy a link to this"</button>
+    }
+    <p>{address.exercise.brief}</p>
+  </section>
+}
+
+action copy_link() {
+  skip if running
+
+  if await Clipboard.write("{window.origin}{router.url}") {
+    toasts.show("Copied. The link opens this swatch with its mistake unmended.", kind: :success)
+  } else {
+    toasts.show("This browser wouldn’t copy it. The address bar has the same link.", kind: :error)
+  }
+}

@@ -1,0 +1,47 @@
+import test_tabs { css, open_tab }
+import ./steps { click_each, loose_rows }
+
+with test_tabs
+
+const garter_link = "/?pattern=garter&stitch=dropped&column=1&down=1"
+
+test "a described mistake is set up, and its link opens the same swatch for someone else" {
+  tab = open_tab("/")
+  tab.click("Your own mistake")
+  tab.type("Pattern", "Seed stitch")
+  tab.type("The stitch is", "twisted")
+  tab.type("Rows below the needle", "8")
+  tab.type("Stitches from the right", "9")
+  click_each(tab, ["Rehearse it", "Copy a link to this"])
+  link = "/?pattern=seed&stitch=twisted&column=9&down=8"
+  expect tab.copied() is some(copied) and copied.starts_with("http") and copied.ends_with(link)
+
+  friend = open_tab(link, browser: "friend")
+  friend.click("Check my repair")
+  expect friend.texts(css(".findings b")) == ["Twisted stitch in column 9, row 2"]
+  expect friend.count(css(".pattern-chart .purl")) == 45
+}
+
+test "canceling the form keeps the repair, and sending it unchanged starts afresh" {
+  tab = open_tab(garter_link)
+  click_each(tab, ["Column 1", "Release a row", "Your own mistake"])
+  tab.type("The stitch is", "reversed")
+  tab.press_in("Cancel", "d")
+  tab.click("Cancel")
+  expect loose_rows(tab) == "9 10"
+  click_each(tab, ["Your own mistake", "Rehearse it", "Column 1"])
+  expect loose_rows(tab) == "10"
+}
+
+test "passing a rehearsal ticks no lesson, and leads on to a mystery" {
+  tab = open_tab(garter_link)
+  click_each(tab, ["Column 1", "Hook from the rear", "Pull row 10", "Onto the needle"])
+  click_each(tab, ["Check my repair", "Try a mystery swatch"])
+  expect tab.is_visible("A mystery swatch")
+  expect tab.count(css(".lesson:is(.done, [aria-current])")) == 0
+}
+
+test "a link that's damaged opens the first lesson" {
+  tab = open_tab(garter_link.replace("down=1", each("down=9", "")))
+  expect tab.is_visible("Lesson 1 of 8")
+}
