@@ -3,10 +3,12 @@ import icons { Icon }
 import ./address
 import ./composer { Composer }
 import ./course/lessons
+import ./guide { Guide }
 import ./progress
 
 pub view Masthead() {
   var is_composing = false
+  var shows_guide = false
 
   <header>
     <h1>"Rescuing a Knitting Mistake"</h1>
@@ -18,8 +20,10 @@ pub view Masthead() {
       <button on.click={@is_composing = true}>
         <Icon name={icons.volleyball}/>"Your own mistake"
       </button>
+      <button on.click={@shows_guide = true}><Icon name={icons.book_open}/>"Guide"</button>
     </div>
   </header>
+  if @shows_guide { <Guide on.close={@shows_guide = false}/> }
   if @is_composing { <Composer on.close={@is_composing = false}/> }
 }
 
