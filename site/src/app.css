@@ -18,7 +18,7 @@
   box-shadow: 0 6px 24px #2a102033;
 }
 
-.beside { display: grid; gap: 0.9rem }
+.beside { display: grid; gap: 0.9rem; outline: none }
 
 @media (max-width: 54rem) {
   .page { padding: 0.6rem 0.75rem 1.5rem }

@@ -19,7 +19,7 @@ view Page() {
     <main class="bench">
       <Brief/>
       <div class="mat"><Stage/><Commentary/></div>
-      <div class="beside">
+      <div class="beside" tabindex="-1">
         if bench.is_debriefing { <Debrief/> } else { <Coach/><Toolbox/><Reading/> }
       </div>
     </main>

@@ -36,7 +36,7 @@ test "canceling the form keeps the repair, and sending it unchanged starts afres
 test "passing a rehearsal ticks no lesson, and leads on to a mystery" {
   tab = open_tab(garter_link)
   click_each(tab, ["Column 1", "Hook from the rear", "Pull row 10", "Onto the needle"])
-  click_each(tab, ["Check my repair", "Try a mystery swatch"])
+  click_each(tab, ["Check my repair", "Surprise me"])
   expect tab.is_visible("A mystery swatch")
   expect tab.count(css(".lesson:is(.done, [aria-current])")) == 0
 }

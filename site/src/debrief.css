@@ -38,4 +38,4 @@ li.fault { background: light-dark(#fbe4e4, #4a232c) }
   background: var(--paper);
 }
 
-footer > * { flex: 1; min-height: 2.6rem }
+footer > * { flex: auto; padding-inline: 0.5rem; min-height: 2.6rem }

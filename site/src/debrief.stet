@@ -76,12 +76,15 @@ view Findings() {
 view Onward(has_passed: Bool) {
   <footer>
     <button on.click={bench.start_over()}>"Start over"</button>
-    if not has_passed {
-      <button class="primary" on.click={bench.keep_working()}>"Keep working"</button>
-    } else if address.lesson is some(number) and number < lessons.count {
-      <a class="button primary" href={address.of_lesson(number + 1)}>"Next lesson"</a>
-    } else {
-      <button class="primary" on.click={address.open_mystery()}>"Try a mystery swatch"</button>
-    }
+    <button class.primary={not has_passed} on.click={bench.keep_working()}>"Keep working"</button>
+    if has_passed { <NextExercise/> }
   </footer>
+}
+
+view NextExercise() {
+  if address.lesson is some(number) and number < lessons.count {
+    <a class="button primary" href={address.of_lesson(number + 1)}>"Next lesson"</a>
+  } else {
+    <button class="primary" on.click={address.open_mystery()}>"Surprise me"</button>
+  }
 }

@@ -60,3 +60,13 @@ test "Undo takes back a move, along with the run that it caused" {
   tab.click("Column 5")
   expect commentary(tab) == "Column 5 has its live loop in row 5, with nothing holding it."
 }
+
+test "moving the hook warns of the loop that it lets go, and Start over puts everything back" {
+  tab = open_tab("/?lesson=6")
+  click_each(tab, ["Column 3", "Hook from the front", "Column 8", "Hook from the rear"])
+  expect commentary(tab).ends_with("That left the loop in column 3 loose.")
+  click_each(tab, ["Pull row 8", "Column 3"])
+  expect loose_rows(tab) == "5 6 7 8 9 10"
+  click_each(tab, ["Start over", "Column 3"])
+  expect loose_rows(tab) == "6 7 8 9 10"
+}

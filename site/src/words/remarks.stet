@@ -51,7 +51,11 @@ table reason(refusal: Refusal) -> Str {
 }
 
 pub fn after_move(move: Move, at: ColumnIndex, before: Swatch, after: Swatch) -> Remark {
-  cautions = [order_caution(move, at, after), run_caution(before, after)].filter_map(it => it)
+  cautions = [
+    order_caution(move, at, after),
+    run_caution(before, after),
+    let_go_caution(at, before, after),
+  ].filter_map(it => it)
   Remark {
     text: ([outcome(move, at, before, after)] + cautions).join(" "),
     tone: if cautions.is_empty() { :news } else { :caution },
@@ -96,4 +100,10 @@ fn run_caution(before: Swatch, after: Swatch) -> Text? {
     .filter(at => after.columns[at].ran > before.columns[at].ran)
   if ran.is_empty() { return none }
   "Nothing was holding {numbered("column", ran)}, which ran down a row!"
+}
+
+fn let_go_caution(at: ColumnIndex, before: Swatch, after: Swatch) -> Text? {
+  hooked = try before.columns.find_where(column => column.hold == :hook)
+  if hooked == at or after.columns[hooked].hold == :hook { return none }
+  "That left the loop in column {hooked + 1} loose."
 }
