@@ -21,7 +21,7 @@
 .beside { display: grid; gap: 0.9rem; outline: none }
 
 @media (max-width: 54rem) {
-  .page { padding: 0.6rem 0.75rem 1.5rem }
-  .bench { grid-template: none / minmax(0, 40rem); justify-content: center; gap: 0.75rem }
+  .page { max-width: 40rem; padding: 0.6rem 0.75rem 1.5rem }
+  .bench { grid-template: none / minmax(0, 1fr); gap: 0.75rem }
   .mat { grid-area: auto; position: static; margin-inline: -0.5rem }
 }

@@ -1,4 +1,4 @@
-header { display: flex; flex-wrap: wrap; align-items: center; gap: 0.5rem 1.25rem; margin-bottom: 0.75rem }
+header { display: flex; flex-wrap: wrap; align-items: center; justify-content: space-between; gap: 0.5rem 0.9rem; margin-bottom: 0.75rem }
 h1 { margin: 0 auto 0 0; font-size: 1.55rem; font-style: italic; color: var(--primary-text) }
 nav, .more { display: flex; align-items: center; gap: 0.4rem }
 
@@ -28,6 +28,14 @@ nav, .more { display: flex; align-items: center; gap: 0.4rem }
   background: #1d6b4c;
   color: #fff;
   font-size: 0.65rem;
+}
+
+@media (max-width: 62rem) {
+  nav > span { display: none }
+}
+
+@media (max-width: 54rem) {
+  h1 { flex-basis: 100% }
 }
 
 @media (max-width: 30rem) {

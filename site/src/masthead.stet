@@ -13,7 +13,7 @@ pub view Masthead() {
   <header>
     <h1>"Rescuing a Knitting Mistake"</h1>
     <nav aria-label="Lessons">
-      <span class="muted wide-only" aria-hidden="true">"Lessons"</span>
+      <span class="muted" aria-hidden="true">"Lessons"</span>
       for number in 1..=lessons.count { <LessonLink number={number}/> }
     </nav>
     <div class="more">

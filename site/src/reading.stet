@@ -25,7 +25,7 @@ view ColumnReading(at: ColumnIndex) {
   live wanted = bench.piece.pattern.column(at)
 
   <div>
-    <h3>"Your column {at + 1}" <small>"Seen from the {@facing.label}"</small></h3>
+    <h3>"Your column {at + 1}" <small>"On the {@facing.label}"</small></h3>
     <ul>
       for row in reverse 0..row_count {
         <li>

@@ -124,3 +124,8 @@ svg { display: block; width: 100% }
   from { transform: perspective(90rem) rotateY(90deg) }
   to { transform: perspective(90rem) rotateY(0) }
 }
+
+/* There's room for three lines, so that the tools below don't move under a finger. */
+@media (max-width: 30rem) {
+  .commentary { padding: 0.25rem 0.75rem; font-size: 0.875rem }
+}
