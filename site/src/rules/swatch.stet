@@ -70,6 +70,12 @@ pub fn Swatch.make(edit self, move: Move, at: ColumnIndex) {
   claim if fails { identical(self, old self) }
   claim @pattern == old @pattern
 
+  // Any loose strand can be pulled through a loop that's on the hook, in any order.
+  claim if move is :pull(strand) {
+    succeeds
+      == old (@columns[at].hold == :hook and @columns[at].stitches.all(it => it.strand != strand))
+  }
+
   // A pull adds one stitch, made of the chosen strand. From the front, it's a knit on the face in
   // view and a purl on the other. From the rear, it's the other way round.
   claim if succeeds and move is :pull(strand) {
@@ -78,6 +84,20 @@ pub fn Swatch.make(edit self, move: Move, at: ColumnIndex) {
       and made.strand == strand
       and (made.seen_from(@facing) == :knit) == (@hook_side == :front)
       and (made.seen_from(@facing.other()) == :purl) == (@hook_side == :front)
+  }
+
+  // A release undoes the top stitch, and leaves the rest of the chain as it was.
+  claim if succeeds and move == :release {
+    @columns[at].stitches + [old @columns[at].live_loop()] == old @columns[at].stitches
+  }
+
+  claim (@facing != old @facing) == (move == :turn)
+
+  // Every stitch that comes undone is counted, once.
+  claim every other, before in old @columns {
+    lost = max(before.stitches.size - @columns[other].stitches.size, 0)
+    @columns[other].unraveled == before.unraveled + lost
+      and @columns[other].original == before.original
   }
 
   // A secured loop is safe: neither turning nor work in another column can change its column.
