@@ -67,3 +67,12 @@ test "the repair's chart has the stitches as they are, and Start over restores t
   click_each(tab, ["Start over", "Check my repair"])
   expect tab.texts(css(".findings b")) == ["Reversed stitch in column 8, row 7"]
 }
+
+test "the repair's chart has a bar for each strand, a cross for a twist, and a reversed stitch as it is" {
+  tab = open_tab("/?lesson=8")
+  tab.click("Check my repair")
+  expect tab.count(css(".faulty.column-8 [d='M-5 0H5']")) == 6
+  expect tab.attribute(css(".faulty.column-5.dye-6 .symbol"), "d") == "M-4 -4L4 4M4 -4L-4 4"
+  expect tab.count(css(".faulty.column-3.dye-7")) == 1 and tab.count(css(".faulty .purl")) == 0
+  expect summary(tab) == ["Not mended yet", "82 of 90", "8 of 9", "0 (8 needed)"]
+}

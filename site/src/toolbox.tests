@@ -70,3 +70,14 @@ test "moving the hook warns of the loop that it lets go, and Start over puts eve
   click_each(tab, ["Start over", "Column 3"])
   expect loose_rows(tab) == "6 7 8 9 10"
 }
+
+test "a release names its rows, and the hook is drawn in the new loop, on the side that was chosen" {
+  tab = open_tab("/?lesson=2")
+  click_each(tab, ["Column 7", "Release a row"])
+  expect commentary(tab) == "Row 10 is a loose strand now, and the live loop is in row 9."
+  tab.click("Hook from the rear")
+  expect tab.attribute(css(".hook.behind"), "style") is some(style)
+    and style.contains("232px 130px")
+  tab.click("Hook from the front")
+  expect tab.count(css(".hook")) == 1 and tab.count(css(".hook.behind")) == 0
+}

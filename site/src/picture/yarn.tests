@@ -57,3 +57,10 @@ test "each row is one unbroken length of yarn" (setup: Setup, moves: List<Move>)
     }
   }
 }
+
+test "only a purl has its feet in front, whichever face is in view" {
+  var swatch = worked(:stockinette, :reversed, 5, [])
+  expect stitch.rows_where(row => points(swatch, row)[1].z > 0.0) == [5]
+  swatch.make(:turn, middle)
+  expect stitch.rows_where(row => points(swatch, row)[1].z < 0.0) == [5]
+}
