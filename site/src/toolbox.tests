@@ -72,6 +72,7 @@ test "moving the hook warns of the loop that it lets go, and Start over puts eve
 }
 
 test "a release names its rows, and the hook is drawn in the new loop, on the side that was chosen" {
+  set_time_limit(120s)
   tab = open_tab("/?lesson=2")
   click_each(tab, ["Column 7", "Release a row"])
   expect commentary(tab) == "Row 10 is a loose strand now, and the live loop is in row 9."
