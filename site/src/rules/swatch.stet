@@ -68,12 +68,25 @@ pub fn Swatch.refusal(self, move: Move, at: ColumnIndex) -> Refusal? {
 pub fn Swatch.make(edit self, move: Move, at: ColumnIndex) {
   claim fails == (old @refusal(move, at) is not none)
   claim if fails { identical(self, old self) }
-  claim @pattern == old @pattern
+  claim @pattern == old @pattern and @is_front_only == old @is_front_only
 
   // Any loose strand can be pulled through a loop that's on the hook, in any order.
   claim if move is :pull(strand) {
     succeeds
       == old (@columns[at].hold == :hook and @columns[at].stitches.all(it => it.strand != strand))
+  }
+
+  // No other move is refused unless it's impossible, or would change nothing.
+  spec chosen = old @columns[at]
+  claim match move {
+    :hook(side) => fails
+      == ((side == :rear and @is_front_only) or (chosen.hold == :hook and side == old @hook_side))
+    :release => succeeds == (chosen.stitches.size > 1)
+    :twist => succeeds == (chosen.hold == :hook)
+    :pin => succeeds == (chosen.hold != :pin)
+    :needle => succeeds == (chosen.hold != :needle)
+    :turn => succeeds
+    :pull(_) => true
   }
 
   // A pull adds one stitch, made of the chosen strand. From the front, it's a knit on the face in
@@ -82,6 +95,7 @@ pub fn Swatch.make(edit self, move: Move, at: ColumnIndex) {
     made = @columns[at].live_loop()
     @columns[at].stitches == old @columns[at].stitches + [made]
       and made.strand == strand
+      and not made.is_twisted
       and (made.seen_from(@facing) == :knit) == (@hook_side == :front)
       and (made.seen_from(@facing.other()) == :purl) == (@hook_side == :front)
   }
@@ -91,6 +105,38 @@ pub fn Swatch.make(edit self, move: Move, at: ColumnIndex) {
     @columns[at].stitches + [old @columns[at].live_loop()] == old @columns[at].stitches
   }
 
+  // A twist crosses or opens the legs of the live loop, and changes nothing else in the chain.
+  claim if succeeds and move == :twist {
+    top = chosen.stitches.size - 1
+    turned = Stitch { ..chosen.stitches[top], is_twisted: not chosen.stitches[top].is_twisted }
+    @columns[at].stitches == chosen.stitches[..top] + [turned]
+  }
+
+  // Moving a loop to the hook, a pin or the needle neither mends nor spoils a stitch, anywhere.
+  claim if move is :hook(_) | :pin | :needle {
+    every other, before in old @columns { @columns[other].stitches == before.stitches }
+  }
+
+  // This is what holds the chosen column's loop afterward.
+  claim if succeeds {
+    @columns[at].hold == match move {
+      :hook(_) | :pull(_) | :twist => Hold.hook
+      :pin => Hold.pin
+      :needle => Hold.needle
+      :release => Hold.nothing
+      :turn => chosen.hold
+    }
+  }
+
+  // Every other loop stays on what held it, unless that was the hook and the hook has left.
+  claim every other, before in old @columns {
+    is_let_go = succeeds and move is :hook(_) and before.hold == :hook
+    if other != at {
+      @columns[other].hold == if is_let_go { Hold.nothing } else { before.hold }
+    }
+  }
+
+  claim @hook_side == if succeeds and move is :hook(side) { side } else { old @hook_side }
   claim (@facing != old @facing) == (move == :turn)
 
   // Every stitch that comes undone is counted, once.

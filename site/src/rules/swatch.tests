@@ -52,3 +52,11 @@ test "an exercise can keep the hook to the front" {
   expect swatch.make(:hook(:rear), 0) fails Refusal.front_only
   swatch.make(:hook(:front), 0)
 }
+
+test "a twisted loop stays twisted, whatever it's moved to" {
+  var swatch = two_dropped()
+  swatch.make(:hook(:front), 2)
+  swatch.make(:twist, 2)
+  swatch.make(each(Move.needle, Move.pin, Move.hook(:rear)), 2)
+  expect swatch.columns[2].live_loop() == Stitch { strand: 5, kind: :knit, is_twisted: true }
+}
