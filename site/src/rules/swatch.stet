@@ -41,6 +41,24 @@ fn Setup.column(self, at: ColumnIndex) -> Column {
 }
 
 pub fn Swatch.new(setup: Setup) -> Swatch {
+  claim result.pattern == setup.pattern and result.facing == setup.facing
+  claim result.is_front_only == setup.is_front_only
+
+  // Just the columns that were given a mistake differ from the pattern.
+  claim every at, column in result.columns {
+    (column.stitches != setup.pattern.column(at)) == setup.mistakes.any(it => it.column == at)
+  }
+
+  // Every loop is on the needle, unless it was dropped.
+  claim every column in result.columns {
+    column.hold == if column.stitches.size < stitch.row_count { Hold.nothing } else { Hold.needle }
+  }
+
+  // The learner isn't blamed for anything that happened before they picked it up.
+  claim every column in result.columns {
+    column.original == column.stitches and column.unraveled == 0
+  }
+
   Swatch {
     pattern: setup.pattern,
     columns: List.filled_by(column_count, at => setup.column(at)),
@@ -139,11 +157,25 @@ pub fn Swatch.make(edit self, move: Move, at: ColumnIndex) {
   claim @hook_side == if succeeds and move is :hook(side) { side } else { old @hook_side }
   claim (@facing != old @facing) == (move == :turn)
 
+  // A loose loop runs one row when the work is turned, or another column is released or pulled,
+  // unless it's at the cast-on. Nothing else changes the stitches of a column that isn't in hand.
+  claim every other, before in old @columns {
+    after = @columns[other]
+    is_in_hand = other == at and move != :turn
+    is_tugged = succeeds and not is_in_hand and move is :turn | :release | :pull(_)
+    if is_tugged and before.hold == :nothing and before.stitches.size > 1 {
+      after.stitches == before.stitches[..before.stitches.size - 1] and after.ran == before.ran + 1
+    } else {
+      (is_in_hand or after.stitches == before.stitches) and after.ran == before.ran
+    }
+  }
+
   // Every stitch that comes undone is counted, once.
   claim every other, before in old @columns {
     lost = max(before.stitches.size - @columns[other].stitches.size, 0)
     @columns[other].unraveled == before.unraveled + lost
       and @columns[other].original == before.original
+      and @columns[other].lowest == min(before.lowest, @columns[other].stitches.size)
   }
 
   // A secured loop is safe: neither turning nor work in another column can change its column.

@@ -60,3 +60,12 @@ test "a twisted loop stays twisted, whatever it's moved to" {
   swatch.make(each(Move.needle, Move.pin, Move.hook(:rear)), 2)
   expect swatch.columns[2].live_loop() == Stitch { strand: 5, kind: :knit, is_twisted: true }
 }
+
+test "a loose loop runs in any column, even at an edge" {
+  at: ColumnIndex = each(0..column_count)
+  other = (at + 1) % column_count
+  mistake = Mistake { flaw: :dropped, column: at, row: 5 }
+  var swatch = Swatch(Setup { pattern: :rib, mistakes: [mistake] })
+  for move in [Move.turn, :release, :hook(:front), :pull(9)] { swatch.make(move, other) }
+  expect (heights(swatch)[at], swatch.columns[at].ran) == (3, 3)
+}
