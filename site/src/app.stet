@@ -4,14 +4,23 @@ import widgets/tooltips
 import ./bench
 import ./brief { Brief }
 import ./coaching { Coach }
+import ./course/attempt { Attempt }
 import ./debrief { Debrief }
 import ./keys
 import ./masthead { Masthead }
+import ./progress
 import ./reading { Reading }
 import ./stage { Commentary, Stage }
 import ./toolbox { Toolbox }
 
 const config = site.Config { base: "./" }
+
+// No handler ticks a lesson unless it has just checked the repair, and that lesson earned it.
+claim before progress.record_pass(lesson) {
+  any Attempt.check returned earned { earned == lesson }
+}
+
+claim never uses Storage.set except [progress.record_pass]
 
 view Page() {
   <div class="page" on.keydown={keys.press(event)}>

@@ -1,23 +1,18 @@
-// The repair that's in progress.
-import extra/undo
+// The repair that's in progress, and what the page last said about it.
 import ./address
+import ./course/attempt { Attempt, NoColumn }
 import ./progress
 import ./rules/stitch { ColumnIndex }
-import ./rules/swatch { Move, Swatch }
-import ./rules/verdict
+import ./rules/swatch { Move, Refusal }
 import ./words/remarks { Remark }
 
-pub var piece = Swatch(address.exercise.setup)
-
-// The column that the tools act on. Finding the right one is the learner's first job.
-pub var selected: ColumnIndex? = none
-
+var current = Attempt(address.exercise.setup, address.lesson)
 pub var remark = remarks.opening
-pub var is_debriefing = false
 
-var history = undo.History<Swatch>.new()
-
-pub live can_undo = @history.can_undo()
+pub live piece = @current.piece
+pub live selected = @current.selected
+pub live is_debriefing = @current.is_debriefing
+pub live can_undo = @current.can_undo()
 
 task follow_the_address {
   restart on address.exercise
@@ -26,15 +21,12 @@ task follow_the_address {
 }
 
 pub fn start_over() {
-  @piece = Swatch(address.exercise.setup)
-  @selected = none
+  @current = Attempt(address.exercise.setup, address.lesson)
   @remark = remarks.opening
-  @is_debriefing = false
-  @history.clear()
 }
 
 pub fn select(at: ColumnIndex) {
-  @selected = at
+  @current.select(at)
   @remark = remarks.about_column(@piece, at)
 }
 
@@ -43,34 +35,29 @@ pub fn can_release() -> Bool {
 }
 
 pub fn make(move: Move) {
-  if @selected is none and move != :turn {
-    @remark = remarks.no_column
-    return
-  }
-
-  // Turning the work is the same whichever column it's given.
-  at = @selected else 0
   before = @piece
-  @piece.make(move, at) catch refusal {
-    @remark = remarks.refused(refusal)
+  @current.make(move) catch problem {
+    @remark = match problem {
+      NoColumn(_) => remarks.no_column
+      Refusal(refusal) => remarks.refused(refusal)
+    }
+
     return
   }
 
-  @remark = remarks.after_move(move, at, before, @piece)
-  @history.record(before)
+  @remark = remarks.after_move(move, @current.column_in_hand(), before, @piece)
 }
 
 pub fn take_back() {
-  if @history.undo(edit @piece) { @remark = Remark { text: "You took back your last move." } }
+  if @current.take_back() { @remark = Remark { text: "You took back your last move." } }
 }
 
 pub fn check() {
-  @is_debriefing = true
+  if @current.check() is some(lesson) { progress.record_pass(lesson) }
   @remark = remarks.at_debrief(@piece)
-  if verdict.passes(@piece) and address.lesson is some(number) { progress.record_pass(number) }
 }
 
 pub fn keep_working() {
-  @is_debriefing = false
+  @current.keep_working()
   @remark = if @selected is some(at) { remarks.about_column(@piece, at) } else { remarks.opening }
 }
