@@ -33,9 +33,39 @@ pub fn is_out_of_order(stitches: [Stitch], place: Int) -> Bool {
     or stitches[place..].any(above => above.strand < strand)
 }
 
+// Two stitches cross if they're in one order in the chain, and their rows are in the other.
+pub spec fn crosses_another(chain: [Stitch], place: Int) -> Bool {
+  any other in 0..chain.size {
+    (other < place) != (chain[other].strand < chain[place].strand)
+  }
+}
+
 // A stitch is judged by the row that its yarn belongs to, so one skipped strand is one fault, and
 // doesn't put the blame on all the stitches above it.
 pub fn fault_at(swatch: Swatch, at: ColumnIndex, row: Row) -> Fault? {
+  spec chain = swatch.columns[at].stitches
+
+  // A row with no stitch is skipped if the needle or a later row has gone past it.
+  claim if chain.all(it => it.strand != row) {
+    is_passed = swatch.columns[at].hold == :needle or any later in chain { later.strand > row }
+    result == if is_passed { Fault.skipped } else { Fault.unworked }
+  }
+
+  // A row's stitch is named for the gravest thing that's wrong with it, if anything is.
+  claim every place, made in chain {
+    if made.strand == row {
+      if crosses_another(chain, place) {
+        result == :out_of_order
+      } else if made.kind != swatch.pattern.column(at)[row].kind {
+        result == :reversed
+      } else if made.is_twisted {
+        result == :twisted
+      } else {
+        result is none
+      }
+    }
+  }
+
   fault_in(swatch.columns[at], swatch.pattern.column(at)[row])
 }
 
@@ -51,10 +81,17 @@ fn fault_in(column: Column, wanted: Stitch) -> Fault? {
 }
 
 pub fn rows_with(swatch: Swatch, at: ColumnIndex, fault: Fault?) -> List<Row> {
+  claim every row in 0..row_count { result.has(row) == (fault_at(swatch, at, row) == fault) }
+
   stitch.rows_where(row => fault_at(swatch, at, row) == fault)
 }
 
 pub fn matching_count(swatch: Swatch) -> Int {
+  // The debrief says that all the stitches match only when no row of any column has a fault.
+  claim (result == row_count * column_count) == every at in 0..column_count {
+    every row in 0..row_count { fault_at(swatch, at, row) is none }
+  }
+
   List.filled_by(column_count, at => rows_with(swatch, at, none).size).sum()
 }
 
