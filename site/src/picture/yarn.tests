@@ -1,5 +1,6 @@
-import ../rules/helpers { middle, worked }
+import ../rules/helpers { botched, middle, worked }
 import ../rules/pattern { Pattern }
+import ../rules/stitch { Stitch }
 import ../rules/swatch { Move, Setup }
 import ./plies
 
@@ -63,4 +64,43 @@ test "only a purl has its feet in front, whichever face is in view" {
   expect stitch.rows_where(row => points(swatch, row)[1].z > 0.0) == [5]
   swatch.make(:turn, middle)
   expect stitch.rows_where(row => points(swatch, row)[1].z < 0.0) == [5]
+}
+
+// This reads one stitch off the yarn's points, without the help of shape.stet or the verdict.
+fn expect_drawn(yarn: [Point], chain: [Stitch], place: Int, facing: Face) {
+  made = chain[place]
+  is_purl_here = (made.kind == :purl) == (facing == :right)
+  expect (yarn[1].z > 0.0) == is_purl_here and (yarn[11].z > 0.0) == is_purl_here
+  expect (yarn[2].x > yarn[10].x) == made.is_twisted
+
+  // The chain climbs through the rows that it has used, so strands that were swapped change places.
+  level = stitch.rows_where(row => chain.any(it => it.strand == row))[place]
+  expect yarn[2].y == row_y(level) + 21.0
+
+  // What holds a live loop decides its width. One that's out of order has always changed places.
+  is_crossed = chain[..place].any(it => it.strand > made.strand)
+    or chain[place..].any(it => it.strand < made.strand)
+  if chain.get(place + 1) is some(above) {
+    expect yarn[8].x - yarn[4].x == if is_crossed { 28.0 } else { 47.0 }
+    expect (yarn[6].z > 0.0) == ((above.kind == :purl) == (facing == :right))
+  } else {
+    expect (level != made.strand) == is_crossed
+  }
+}
+
+test "the yarn shows every stitch and strand of a botched swatch as it is" (seed: Int) {
+  swatch = botched(each(Pattern.all), each(Face.all), seed)
+  for span in lay_out(swatch) {
+    if not 0 <= span.column < column_count { continue }
+    column = swatch.columns[span.column]
+    chain = column.stitches
+    from_left = if swatch.facing == :right { 8 - span.column } else { span.column }
+    expect span.points[6].x == 104.0 + 64.0 * F64(from_left)
+    if chain.find_where(it => it.strand == span.row) is some(place) {
+      expect_drawn(span.points, chain, place, swatch.facing)
+    } else {
+      is_passed = column.hold == :needle or chain.any(it => it.strand > span.row)
+      expect (plies.layer_at(span.points[6].z) == plies.layer_count - 1) == is_passed
+    }
+  }
 }

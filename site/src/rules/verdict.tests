@@ -1,4 +1,4 @@
-import ./helpers { middle, worked }
+import ./helpers { botched, middle, worked }
 
 fn faults(swatch: Swatch) -> List<(Int, Fault)> {
   var found = List<(Int, Fault)>()
@@ -36,4 +36,13 @@ test "going back on the needle early skips the strands above, but a pin doesn't"
 test "going back for a skipped strand crosses two rows" {
   swatch = worked(:stockinette, :dropped, 6, [:hook(:front), :pull(8), :pull(7), :pull(9), :needle])
   expect faults(swatch) == [(7, :out_of_order), (8, :out_of_order)] and not passes(swatch)
+}
+
+test "the botched swatches that other tests rely on have every fault in every column" {
+  swatches = List.filled_by(20, seed => botched(:seed, :wrong, seed))
+  for at in 0..column_count {
+    for fault in Fault.all {
+      expect swatches.any(it => not rows_with(it, at, fault).is_empty())
+    }
+  }
 }
