@@ -1,4 +1,5 @@
 import test_tabs { css, open_tab }
+import ./steps { click_each, open_with_every_fault, ringed_rows }
 
 with test_tabs
 
@@ -10,4 +11,14 @@ test "the dropped loop is ringed, and no column is chosen until the learner pick
   tab.click("Column 2")
   expect tab.texts(css(".column[aria-pressed=true]")) == ["2"]
   expect tab.attribute(css(".veil.left"), "width") == "520"
+}
+
+test "the debrief rings every kind of fault and nothing else, on both faces" {
+  (column, x) = each((1, 616), (9, 104))
+  tab = open_with_every_fault(column)
+  expect tab.count(css(".fault-mark")) == 0
+  tab.click("Check my repair")
+  expect ringed_rows(tab, x) == [2, 3, 4, 5, 7, 8, 10] and tab.count(css(".fault-mark")) == 7
+  click_each(tab, ["Keep working", "Turn the work", "Check my repair"])
+  expect ringed_rows(tab, 720 - x) == [2, 3, 4, 5, 7, 8, 10] and tab.count(css(".fault-mark")) == 7
 }

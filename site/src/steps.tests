@@ -1,5 +1,5 @@
 // What the page tests share. They number rows and columns as the page does, from 1.
-import test_tabs { BrowserTab, css, wait }
+import test_tabs { BrowserTab, css, open_tab, wait }
 
 pub fn click_each(tab: BrowserTab, labels: [Str]) {
   for label in labels { tab.click(label) }
@@ -11,6 +11,16 @@ pub fn release(tab: BrowserTab, rows: Int) {
 
 pub fn pull(tab: BrowserTab, rows: [Int]) {
   for row in rows { tab.click("Pull row {row}") }
+}
+
+// Opens a garter swatch, and leaves every kind of fault in one column, with its loop on the hook.
+// Row 2 is twisted, 3 and 4 are swapped, 5 is skipped, 7 and 8 are reversed, and 10 is still loose.
+pub fn open_with_every_fault(column: Int) -> BrowserTab {
+  tab = open_tab("/?pattern=garter&stitch=dropped&column={column}&down=8")
+  click_each(tab, ["Column {column}", "Hook from the rear", "Twist", "Pull row 4"])
+  click_each(tab, ["Hook from the front", "Pull row 3", "Hook from the rear"])
+  click_each(tab, ["Pull row 6", "Pull row 7", "Hook from the front", "Pull row 8", "Pull row 9"])
+  tab
 }
 
 pub fn commentary(tab: BrowserTab) -> Text { tab.texts(css(".commentary")).join("") }
@@ -31,4 +41,27 @@ fn crosses(path: Str, x: F64) -> Bool {
   path.replace("M", "L")
     .split('L')
     .any(pair => pair.cut(' ').0.to_float() is some(at) and (at - x).abs() < 3.0)
+}
+
+const marks: List<(Text, Text)> = [
+  (".faulty", "dark"),
+  (" .purl", "dot"),
+  (" .symbol[d='M-5 0H5']", "bar"),
+  (" .symbol[d='M-4 -4L4 4M4 -4L-4 4']", "cross"),
+  (" .symbol[d='M0 -6V6M-3 -3L0 -6L3 -3M-3 3L0 6L3 3']", "arrows"),
+]
+
+// Reads one column of a chart from the bottom up, finding each square by where it's drawn.
+pub fn charted(tab: BrowserTab, chart: Str, column: Int) -> List<Text> {
+  List.filled_by(10, row => {
+    square = "{chart} [transform='translate({171 - 18 * column} {171 - 18 * row})']"
+    marks.filter(mark => tab.is_visible(css(square + mark.0))).map(mark => mark.1).join(" ")
+  })
+}
+
+// The rows of a column whose middle is at `x` that the debrief has ringed on the swatch.
+pub fn ringed_rows(tab: BrowserTab, x: Int) -> List<Int> {
+  List
+    .filled_by(10, i => i + 1)
+    .filter(row => tab.is_visible(css(".fault-mark[cx='{x}'][cy='{557 - 46 * row}']")))
 }
