@@ -1,5 +1,7 @@
 import ../rules/coach
-import ../rules/helpers { worked }
+import ../rules/helpers { botched, worked }
+import ../rules/pattern { Pattern }
+import ../rules/stitch { Face }
 import ../rules/swatch { Move, Setup }
 
 fn titles(swatch: Swatch) -> List<Text> { of(swatch).map(finding => finding.title) }
@@ -43,5 +45,38 @@ test "a fault is listed exactly when the repair fails" (
     expect of(swatch).any(finding => finding.is_fault) != verdict.passes(swatch)
     advice = coach.advise(swatch) else break
     swatch.make(advice.move, advice.at)
+  }
+}
+
+const openings: List<(Fault, Text)> = [
+  (:unworked, "Loose strand"),
+  (:skipped, "Skipped strand"),
+  (:out_of_order, "Strands out of order"),
+  (:reversed, "Reversed stitch"),
+  (:twisted, "Twisted stitch"),
+]
+
+test "each column's faults, loop and waste are all reported" (
+  pattern: Pattern,
+  facing: Face,
+  seed: Int,
+) {
+  swatch = botched(pattern, facing, seed)
+  found = of(swatch)
+  expect found == found.filter(it => it.is_fault) + found.filter(it => not it.is_fault)
+  for at, column in swatch.columns {
+    own = found.map(it => it.title).filter(title => title.contains("in column {at + 1}"))
+    for (fault, opening) in openings {
+      rows = verdict.rows_with(swatch, at, fault)
+      named = own.filter(title => title.starts_with(opening))
+      expect named.size == min(rows.size, 1)
+      expect named.all(title => title.ends_with(numbered("row", rows)))
+    }
+
+    expect own.has("Unsecured loop in column {at + 1}") == (column.hold is :hook | :nothing)
+    expect own.has("Pinned loop in column {at + 1}") == (column.hold == :pin)
+
+    // The swatch began with no mistake, and each of its columns was released.
+    expect own.has("Unnecessary unraveling in column {at + 1}")
   }
 }
