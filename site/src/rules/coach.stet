@@ -1,5 +1,5 @@
 // Works out the next step toward a finished repair, from whatever state the swatch is in.
-import ./stitch { ColumnIndex, Side, column_count, row_count }
+import ./stitch { ColumnIndex, Side, Stitch, column_count, row_count }
 import ./swatch { Move, Swatch }
 import ./unraveling
 
@@ -8,6 +8,29 @@ pub data Advice { move: Move, at: ColumnIndex }
 // Gives none once every column matches the pattern and is on the needle.
 pub fn advise(swatch: Swatch) -> Advice? {
   claim if result is some(advice) { swatch.refusal(advice.move, advice.at) is none }
+  claim (result is none) == every at, column in swatch.columns {
+    column.stitches == swatch.pattern.column(at) and column.hold == :needle
+  }
+
+  // The coach never has the fabric tugged while a loop could run.
+  claim if result is some(advice) and advice.move is :turn | :release | :pull(_) {
+    every other, column in swatch.columns {
+      column.hold != :nothing or (other == advice.at and advice.move == :release)
+    }
+  }
+
+  // A pull that the coach advises makes the pattern's next stitch, on top of a faultless chain.
+  claim if result is some(advice) and advice.move is :pull(strand) {
+    made = Stitch.hooked(strand, swatch.hook_side, swatch.facing)
+    swatch.columns[advice.at].stitches + [made] == swatch.pattern.column(advice.at)[..strand + 1]
+  }
+
+  // The coach never advises a release in a chain that has nothing wrong with it.
+  claim if result is some(advice) and advice.move == :release {
+    any row, made in swatch.columns[advice.at].stitches {
+      made != swatch.pattern.column(advice.at).get(row)
+    }
+  }
 
   at = try column_to_mend(swatch)
   for other in 0..column_count {

@@ -31,6 +31,8 @@ pub type Swatch {
     every b in 0..a { @columns[a].hold != :hook or @columns[b].hold != :hook }
   }
   claim if @is_front_only { @hook_side == :front }
+  // The cast-on can't be undone, so it must never be reversed.
+  claim every at, column in @columns { column.stitches[0].kind == @pattern.column(at)[0].kind }
 
 fn Setup.column(self, at: ColumnIndex) -> Column {
   claim result.hold != :hook
