@@ -32,10 +32,12 @@ test "the coach starts the first lesson, and talks the learner back from a skipp
 
 test "in each later lesson the coach waits to be asked, and then leads to a tidy repair" {
   set_time_limit(120s)
-  tab = open_tab("/?lesson={each(2..=8)}")
+  lesson = each(2..=8)
+  tab = open_tab("/?lesson={lesson}")
   expect tab.count(css(".advised")) == 0
   tab.click("Coach")
   _ = follow(tab)
   tab.click("Check my repair")
   expect tab.is_visible("Mended, without a stitch wasted")
+  expect tab.texts(css(".lesson.done")) == ["{lesson}"]
 }

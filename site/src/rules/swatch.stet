@@ -51,6 +51,13 @@ pub fn Swatch.new(setup: Setup) -> Swatch {
     (column.stitches != setup.pattern.column(at)) == setup.mistakes.any(it => it.column == at)
   }
 
+  // Each of those has the mistake that was asked for, in its row, and no other.
+  claim every at, column in result.columns {
+    if setup.mistakes.first_where(it => it.column == at) is some(mistake) {
+      has_only(mistake, column.stitches, setup.pattern.column(at))
+    }
+  }
+
   // Every loop is on the needle, unless it was dropped.
   claim every column in result.columns {
     column.hold == if column.stitches.size < stitch.row_count { Hold.nothing } else { Hold.needle }
@@ -66,6 +73,15 @@ pub fn Swatch.new(setup: Setup) -> Swatch {
     columns: List.filled_by(column_count, at => setup.column(at)),
     facing: setup.facing,
     is_front_only: setup.is_front_only,
+  }
+}
+
+spec fn has_only(mistake: Mistake, chain: [Stitch], wanted: [Stitch]) -> Bool {
+  height = if mistake.flaw == :dropped { mistake.row + 1 } else { wanted.size }
+  chain.size == height and every row, made in chain {
+    made.strand == row
+      and made.is_twisted == (row == mistake.row and mistake.flaw == :twisted)
+      and (made.kind != wanted[row].kind) == (row == mistake.row and mistake.flaw == :reversed)
   }
 }
 
