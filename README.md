@@ -35,38 +35,80 @@ SPEC.md leaves the rest open, and these are the page's choices.
 - A reversed stitch has to come out, but a twisted one can be turned on the hook. Undoing more than
   that, letting a loop run further, or redoing your own stitches is unnecessary unraveling. It's
   reported, and doesn't fail the repair. A move that you take back with Undo isn't counted.
+- Undo reaches back 1,000 moves.
+- A lesson is ticked when you check a repair of it that passes, and then stays ticked.
 - Unlike wool, the swatch shows a skipped strand on both faces, and its edge columns unravel just as
   the others do.
 
 ## What's proved
 
-These hold for every swatch and every series of moves. The claims are in site/src/rules.
+These hold for every swatch and every series of moves.
 
-- A row's strand never makes two stitches in one column. A pull adds one stitch, made of the chosen
-  strand, and a release undoes just the top one. Any loose strand can be pulled once the loop is on
-  the hook.
-- If two strands are used in the wrong order, or one is passed over, those rows are judged faulty and
-  the repair doesn't pass.
+**Moves** (rules/swatch.stet, column.stet and stitch.stet)
+
+- A fresh swatch has just the mistakes that were asked for, at most one to a column.
+- A row's strand never makes two stitches in one column. A pull adds one untwisted stitch, made of the
+  chosen strand, and a release undoes just the top one. A twist changes only the live loop's twist.
+  Going onto the hook, a pin or the needle changes no stitch.
+- A loop ends up on what it was moved to, stays on the hook through a pull or a twist, and is loose
+  after a release or once the hook has left. Nothing else changes what holds it.
 - A stitch is a knit on one face exactly when it's a purl on the other. A pull from the front makes a
   knit on the face in view, and one from the rear makes a purl.
+- A loose loop above the cast-on runs one row exactly when the work is turned, or another column is
+  released or pulled. Neither turning nor work elsewhere changes a secured column.
+- A move is refused only if it's impossible, isn't allowed in the lesson, or would change nothing. So
+  any loose strand can be pulled once the loop is on the hook. A refused move changes nothing.
+
+**The verdict** (rules/verdict.stet and unraveling.stet)
+
 - A repair passes exactly when each column equals the pattern's and each loop is on the needle or a
   pin. A column is judged to have no faulty row exactly when it equals the pattern's.
-- Neither turning nor work elsewhere changes a secured column. No move costs a column more than one
-  stitch, and a refused move changes nothing.
-- Every stitch that comes undone is counted once, and no repair can pass by undoing fewer than the
-  debrief says were needed.
-- The coach never advises a move that would be refused.
+- If two strands are used in the wrong order, or one is passed over, those rows are judged faulty and
+  the repair doesn't pass. Each faulty row is given the right kind of fault.
+- Every stitch that comes undone is counted once, and any beyond those "needed" count as unnecessary.
+  No repair can pass by undoing fewer than were needed.
+
+**The picture** (picture/shape.stet)
+
+- On either face, a row is given the shape of the pattern's stitch exactly when it has no fault. A
+  stitch's shape has its kind and its twist, and is strained exactly when it's out of order. The proof
+  stops at that description. The height of each loop, and turning shapes into yarn, are only tested.
+
+**Undo and ticks** (course/attempt.stet and app.stet)
+
+- An attempt makes each move in the chosen column, by the rules above. Choosing a column, checking and
+  going back to work leave the swatch and its Undo history alone.
+- Undo after a move brings back the whole swatch as it was, counts included, and a second Undo goes
+  back one more. Going further is only tested.
+- A check awards the attempt's lesson exactly when the repair passes. No handler records a pass that a
+  check hasn't just awarded, or saves one another way. That each button calls the right method, and
+  that an award is then saved and shown, are only tested. These proofs about handlers rely on Stet's
+  experimental model of a page.
+
+**The coach** (rules/coach.stet)
+
+- The coach has no more advice exactly when every column matches and is on the needle.
+- It never advises a move that would be refused or would make a loop run, a release in a faultless
+  chain, or a pull that doesn't make the pattern's next stitch.
+
+The proofs are about calls that return. That the page never panics is only tested.
 
 ## What's only tested
 
 - That the number "needed" is enough, and that the coach reaches a pass from any mess. The tests try
   each kind of mistake in each row of one column of each pattern, and generated swatches and moves.
-- That the five patterns are the ones that their names say, and when a loose loop runs.
-- All that's drawn or said: that faults show in the yarn on both faces, that purls are drawn as
-  bumps, the charts, the debrief's figures and sentences, and the hints.
-- The buttons, keys, dragging, Undo, links, saved progress and the fit on a phone.
+- That the five patterns are the ones that their names say, and each lesson's mistakes.
+- That the yarn shows each purl, twist, skipped strand and change of order. The tests measure every
+  stitch of generated botched swatches, in each pattern and on both faces.
+- That the debrief rings each fault on the swatch, and gives it a dark square and its symbol on the
+  chart. All five kinds are compared with answers worked out by hand, at both edges and on both faces.
+- That the page shows what the rules say. Six careless repairs are made on the page and on a plain
+  swatch, and the yarn, read-out, rings, charts, figures and findings are compared.
+- The commentary, hints, buttons, keys, dragging, links, saved progress (also from two tabs at once)
+  and the fit on a phone.
 
-The tips about real yarn are neither proved nor tested.
+Tests see that a mark is there and isn't hidden, but can't read its color. The colors and the tips
+about real yarn are neither proved nor tested.
 
 ## The code
 
@@ -74,7 +116,7 @@ The tips about real yarn are neither proved nor tested.
 |-|-|
 | rules/ | Stitches, columns, moves, the verdict and the coach. It has no vars or views |
 | picture/ | Lays each row's yarn out in three dimensions, and paints it in layers of depth |
-| course/ | The lessons, rehearsals and mysteries |
+| course/ | The lessons, rehearsals and mysteries, and one attempt at any of them |
 | words/ | The commentary, findings and hints |
 | The rest | The page's state, which is mostly in bench.stet, and its views |
 
