@@ -1,5 +1,5 @@
 import test_tabs { css, open_tab }
-import ./steps { click_each }
+import ./steps { click_each, pull }
 
 with test_tabs
 
@@ -16,4 +16,11 @@ test "the chart outlines the chosen column, counting from the right" {
   tab = open_tab("/")
   tab.click("Column 8")
   expect tab.attribute(css(".outline"), "x") == "18"
+}
+
+test "strands that were used out of order aren't read out as sound stitches" {
+  tab = open_tab("/")
+  click_each(tab, ["Column 5", "Hook from the front"])
+  pull(tab, [7, 9, 8, 10])
+  expect tab.texts(css(".found"))[..4] == ["knit", "out of order", "out of order", "knit"]
 }
