@@ -1,8 +1,8 @@
 // The pattern's chart, and beside it the chosen column read out in words, row for row.
 import ./bench
 import ./chart { PatternChart }
-import ./rules/column { Column }
-import ./rules/stitch { ColumnIndex, Face, Row, row_count }
+import ./rules/stitch { ColumnIndex, row_count }
+import ./words/readout
 
 pub view Reading() {
   <section class="reading">
@@ -32,15 +32,9 @@ view ColumnReading(at: ColumnIndex) {
           <span class="sr-only">
             "Row {row + 1} should be a {@wanted[row].seen_from(@facing).name}: "
           </span>
-          <span class="found">{describe(bench.piece.columns[at], row, @facing)}</span>
+          <span class="found">{readout.of_row(bench.piece.columns[at], row, @facing)}</span>
         </li>
       }
     </ul>
   </div>
-}
-
-fn describe(column: Column, row: Row, facing: Face) -> Text {
-  stitch = column.stitches.first_where(it => it.strand == row) else return "loose strand"
-  kind = stitch.seen_from(facing)
-  if stitch.is_twisted { "twisted {kind.name}" } else { kind.name }
 }

@@ -1,0 +1,18 @@
+// Says what lies where a row crosses a column, for someone who reads the words and not the picture.
+import ../rules/column { Column }
+import ../rules/stitch { ColumnIndex, Face, Row }
+import ../rules/swatch { Swatch }
+import ../rules/verdict
+
+pub fn of_row(column: Column, row: Row, facing: Face) -> Text {
+  stitch = column.stitches.first_where(it => it.strand == row) else return "loose strand"
+  kind = stitch.seen_from(facing)
+  if stitch.is_twisted { "twisted {kind.name}" } else { kind.name }
+}
+
+// No fault hides, on either face: a row is read out as the pattern's stitch just when it has none.
+pub proof fn every_fault_is_read_out(swatch: Swatch, at: ColumnIndex, row: Row, facing: Face) {
+  spec wanted = swatch.pattern.column(at)[row].seen_from(facing)
+  claim (of_row(swatch.columns[at], row, facing) == wanted.name)
+    == (verdict.fault_at(swatch, at, row) is none)
+}
