@@ -68,11 +68,13 @@ These hold for every swatch and every series of moves.
 - Every stitch that comes undone is counted once, and any beyond those "needed" count as unnecessary.
   No repair can pass by undoing fewer than were needed.
 
-**The picture** (picture/shape.stet)
+**The picture and the read-out** (picture/shape.stet and words/readout.stet)
 
 - On either face, a row is given the shape of the pattern's stitch exactly when it has no fault. A
   stitch's shape has its kind and its twist, and is strained exactly when it's out of order. The proof
   stops at that description. The height of each loop, and turning shapes into yarn, are only tested.
+- On either face, a row is read out as the pattern's stitch exactly when it has no fault. Which words
+  a faulty row gets is only tested.
 
 **Undo and ticks** (course/attempt.stet and app.stet)
 
