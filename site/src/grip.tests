@@ -1,5 +1,5 @@
-import test_tabs { css, open_blank_tab, open_tab }
-import ./steps { loose_rows }
+import test_tabs { BrowserTab, css, open_blank_tab, open_tab }
+import ./steps { click_each, loose_rows, pull }
 
 with test_tabs
 
@@ -34,4 +34,22 @@ test "a touch that's interrupted keeps what it released, and another stops at th
   tab.finger_move(css(".stage"), 360.0 * unit, 605.0 * unit)
   tab.finger_up()
   expect loose_rows(tab) == "2 3 4 5 6 7 8 9 10"
+}
+
+test "dragging past a skipped strand doesn't release a sound stitch below it" {
+  set_time_limit(120s)
+  tab = open_tab("/")
+  tab.set_reduced_motion(true)
+  click_each(tab, ["Column 5", "Hook from the front"])
+  pull(tab, [7, 9, 10])
+  point_at_row(tab, 10)
+  tab.pointer_down()
+  point_at_row(tab, 7)
+  expect loose_rows(tab) == "8 9 10"
+}
+
+// Points at where a live loop in this row of the middle column would be.
+fn point_at_row(tab: BrowserTab, row: Int) {
+  unit = tab.bounding_box(css(".stage")).width / 720.0
+  tab.point_at(css(".stage"), 360.0 * unit, F64(544 - 46 * row) * unit)
 }
