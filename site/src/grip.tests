@@ -1,3 +1,4 @@
+import random
 import test_tabs { BrowserTab, css, open_blank_tab, open_tab }
 import ./steps { click_each, loose_rows, pull }
 
@@ -46,6 +47,26 @@ test "dragging past a skipped strand doesn't release a sound stitch below it" {
   tab.pointer_down()
   point_at_row(tab, 7)
   expect loose_rows(tab) == "8 9 10"
+}
+
+test "whatever strands a column is made of, a drag leaves just the loops at or below the pointer" {
+  set_time_limit(120s)
+  var rng = random.new(each(0..4))
+  pulled = rng.sample(List.filled_by(8, i => i + 3), rng.between(2, 6))
+  tab = open_tab("/?pattern=rib&stitch=dropped&column=5&down=8")
+  tab.set_reduced_motion(true)
+  click_each(tab, ["Column 5", "Hook from the front"])
+  pull(tab, pulled)
+
+  // In whichever order they were pulled, there's a loop at the height of each row that was used.
+  heights = [1, 2] + pulled.sorted()
+  top = heights[heights.size - 1]
+  point_at_row(tab, top)
+  tab.pointer_down()
+  for row in reverse 1..=top {
+    point_at_row(tab, row)
+    expect 10 - tab.count(css(".row-chip.loose")) == heights.count(height => height <= row)
+  }
 }
 
 // Points at where a live loop in this row of the middle column would be.
