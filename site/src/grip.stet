@@ -1,28 +1,39 @@
-// A handle on the live loop. Dragging it down releases a row for each row that the pointer passes.
+// A handle on the live loop. Dragging it down releases each loop that the pointer passes.
 import icons { Icon }
 import ./bench
+import ./picture/knitting
+import ./rules/stitch { ColumnIndex }
 
-// These are in the screen's pixels.
-data Drag { pointer: Int, row_height: F64, next_release_y: F64 }
+data Drag {
+  pointer: Int,
+  // These two are in the screen's pixels.
+  row_height: F64,
+  next_row_y: F64,
+  // For each row that's still to be passed, lowest first, whether it had a loop when the drag
+  // began.
+  has_loop: List<Bool>,
+}
 
-pub view Grip(...div) {
+pub view Grip(at: ColumnIndex, ...div) {
   var drag: Drag? = none
 
   // The grip is one row tall, so it measures a row at whatever size the picture is drawn.
   fn begin(event: PointerEvent) {
     if event.button != 0 { return }
+    column = bench.piece.columns[at]
     @drag = Drag {
       pointer: event.id,
       row_height: event.height,
-      next_release_y: event.client_y + event.height * 0.8,
+      next_row_y: event.client_y + event.height * 0.8,
+      has_loop: List.filled_by(knitting.loop_level(column) + 1, row => column.has_used(row)),
     }
   }
 
   fn follow(event: PointerEvent) {
     if edit @drag is some(held) and held.pointer == event.id {
-      while event.client_y >= held.next_release_y and bench.can_release() {
-        held.next_release_y += held.row_height
-        bench.make(:release)
+      while event.client_y >= held.next_row_y and held.has_loop.pop() is some(has_loop) {
+        held.next_row_y += held.row_height
+        if has_loop and bench.can_release() { bench.make(:release) }
       }
     }
   }

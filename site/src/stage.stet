@@ -24,7 +24,7 @@ pub view Stage() {
       for at in 0..column_count { <ColumnButton at={at}/> }
       if not bench.is_debriefing and bench.selected is some(at) {
         center = knitting.loop_center(bench.piece, at)
-        <Grip key={at} class="loop-grip" style.--x={center.x} style.--y={center.y}/>
+        <Grip key={at} at={at} class="loop-grip" style.--x={center.x} style.--y={center.y}/>
         if bench.piece.columns[at].hold == :hook { <StrandButtons at={at}/> }
       }
     </div>

@@ -1,5 +1,6 @@
 // Draws a swatch, with each tool slipped in between the layers of yarn that it lies between.
-import ../rules/stitch { ColumnIndex }
+import ../rules/column { Column }
+import ../rules/stitch { ColumnIndex, Row }
 import ../rules/swatch { Swatch }
 import ./fabric
 import ./layout { Point }
@@ -9,10 +10,14 @@ import ./yarn { Span }
 const above_needle = 4
 const above_tools = 7
 
+// The row at whose height a column's live loop is drawn.
+pub fn loop_level(column: Column) -> Row {
+  column.stitches.map(stitch => stitch.strand).max() else panic("a column has a cast-on")
+}
+
 // The middle of the opening in a column's live loop.
 pub fn loop_center(swatch: Swatch, at: ColumnIndex) -> Point {
-  level = swatch.columns[at].stitches.map(stitch => stitch.strand).max()
-    else panic("a column has a cast-on")
+  level = loop_level(swatch.columns[at])
   Point { x: layout.column_x(at, swatch.facing), y: layout.row_y(level) - 6.0 }
 }
 
