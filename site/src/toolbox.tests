@@ -82,3 +82,17 @@ test "a release names its rows, and the hook is drawn in the new loop, on the si
   tab.click("Hook from the front")
   expect tab.count(css(".hook")) == 1 and tab.count(css(".hook.behind")) == 0
 }
+
+test "Undo brings back a repair after Start over, from the tools or from the debrief" {
+  tab = open_tab("/")
+  click_each(tab, ["Column 5", "Hook from the front"])
+  pull(tab, [7, 8, 9])
+  if each(false, true) { tab.click("Check my repair") }
+  click_each(tab, ["Start over", "Column 5"])
+  expect loose_rows(tab) == "7 8 9 10" and tab.is_disabled("Start over")
+  expect tab.is_enabled("Undo")
+  tab.click("Undo")
+  expect loose_rows(tab) == "10"
+  tab.click("Undo")
+  expect loose_rows(tab) == "9 10"
+}
