@@ -22,6 +22,9 @@ claim before progress.record_pass(lesson) {
 
 claim never uses Storage.set except [progress.record_pass]
 
+// No handler throws the learner's work away by putting a new attempt in its place.
+claim never uses Attempt.new except [bench.open_exercise]
+
 view Page() {
   <div class="page" on.keydown={keys.press(event)}>
     <Masthead/>

@@ -6,7 +6,7 @@ import ./rules/stitch { ColumnIndex }
 import ./rules/swatch { Move, Refusal }
 import ./words/remarks { Remark }
 
-var current = Attempt(address.exercise.setup, address.lesson)
+var current = open_exercise()
 pub var remark = remarks.opening
 
 pub live piece = @current.piece
@@ -17,11 +17,14 @@ pub live can_undo = @current.can_undo()
 task follow_the_address {
   restart on address.exercise
 
-  start_over()
+  @current = open_exercise()
+  @remark = remarks.opening
 }
 
+fn open_exercise() -> Attempt { Attempt(address.exercise.setup, address.lesson) }
+
 pub fn start_over() {
-  @current = Attempt(address.exercise.setup, address.lesson)
+  @current.start_over()
   @remark = remarks.opening
 }
 

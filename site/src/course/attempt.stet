@@ -12,6 +12,7 @@ pub data NoColumn {}
 pub type Attempt {
   // The lesson that a pass would tick. A rehearsal or a mystery has none.
   pub readonly lesson: lessons.Number?,
+  pub readonly setup: Setup,
   pub readonly piece: Swatch,
   // The column that the tools act on. Finding the right one is the learner's first job.
   pub readonly selected: ColumnIndex? = none,
@@ -21,10 +22,10 @@ pub type Attempt {
   claim @history.max_steps == undo_limit
 
 pub fn Attempt.new(setup: Setup, lesson: lessons.Number?) -> Attempt {
-  claim result.piece == Swatch(setup) and result.lesson == lesson
+  claim result.piece == Swatch(setup) and result.setup == setup and result.lesson == lesson
   claim result.selected is none and not result.is_debriefing and not result.can_undo()
 
-  Attempt { lesson, piece: Swatch(setup), history: undo.History<Swatch>.new(max_steps: undo_limit) }
+  Attempt { lesson, setup, piece: Swatch(setup), history: undo.History<Swatch>.new(max_steps: undo_limit) }
 }
 
 pub fn Attempt.select(edit self, at: ColumnIndex) {
@@ -54,6 +55,16 @@ pub fn Attempt.make(edit self, move: Move) {
   before = @piece
   @piece.make(move, @column_in_hand())
   @history.record(before)
+}
+
+pub fn Attempt.start_over(edit self) {
+  claim @piece == Swatch(@setup) and @selected is none and not @is_debriefing
+  claim @setup == old @setup and @lesson == old @lesson
+
+  // A slip of the finger costs nothing: if there was any work to lose, Undo brings it back.
+  claim if @piece != old @piece { @can_undo() and @after_undo().piece == old @piece }
+
+  self = Attempt(@setup, @lesson)
 }
 
 pub fn Attempt.can_undo(self) -> Bool { @history.can_undo() }
