@@ -13,6 +13,7 @@ pub live piece = @current.piece
 pub live selected = @current.selected
 pub live is_debriefing = @current.is_debriefing
 pub live can_undo = @current.can_undo()
+pub live is_as_found = @current.is_as_found()
 
 task follow_the_address {
   restart on address.exercise
@@ -24,8 +25,8 @@ task follow_the_address {
 fn open_exercise() -> Attempt { Attempt(address.exercise.setup, address.lesson) }
 
 pub fn start_over() {
+  @remark = if @is_as_found { remarks.opening } else { remarks.started_over }
   @current.start_over()
-  @remark = remarks.opening
 }
 
 pub fn select(at: ColumnIndex) {

@@ -26,7 +26,7 @@ pub view Toolbox() {
       <button disabled={not bench.can_undo} on.click={bench.take_back()}>
         <Icon name={icons.undo_2}/>"Undo"
       </button>
-      <button disabled={not bench.can_undo} on.click={bench.start_over()}>"Start over"</button>
+      <button disabled={bench.is_as_found} on.click={bench.start_over()}>"Start over"</button>
       <button class="primary" on.click={bench.check()}>"Check my repair"</button>
     </div>
   </section>

@@ -25,7 +25,12 @@ pub fn Attempt.new(setup: Setup, lesson: lessons.Number?) -> Attempt {
   claim result.piece == Swatch(setup) and result.setup == setup and result.lesson == lesson
   claim result.selected is none and not result.is_debriefing and not result.can_undo()
 
-  Attempt { lesson, setup, piece: Swatch(setup), history: undo.History<Swatch>.new(max_steps: undo_limit) }
+  Attempt {
+    lesson,
+    setup,
+    piece: Swatch(setup),
+    history: undo.History<Swatch>.new(max_steps: undo_limit),
+  }
 }
 
 pub fn Attempt.select(edit self, at: ColumnIndex) {
@@ -64,8 +69,13 @@ pub fn Attempt.start_over(edit self) {
   // A slip of the finger costs nothing: if there was any work to lose, Undo brings it back.
   claim if @piece != old @piece { @can_undo() and @after_undo().piece == old @piece }
 
-  self = Attempt(@setup, @lesson)
+  if not @is_as_found() { @history.record(@piece) }
+  @piece = Swatch(@setup)
+  @selected = none
+  @is_debriefing = false
 }
+
+pub fn Attempt.is_as_found(self) -> Bool { @piece == Swatch(@setup) }
 
 pub fn Attempt.can_undo(self) -> Bool { @history.can_undo() }
 

@@ -1,4 +1,4 @@
-type Step = choose(ColumnIndex) | make(Move) | take_back | check | keep_working
+type Step = choose(ColumnIndex) | make(Move) | start_over | take_back | check | keep_working
 
 test "Undo goes back through every swatch that the moves led to" (setup: Setup, steps: List<Step>) {
   var attempt = Attempt(setup, none)
@@ -10,6 +10,10 @@ test "Undo goes back through every swatch that the moves led to" (setup: Setup, 
       :make(move) => {
         attempt.make(move) catch _ { continue }
         trail.push(attempt.piece)
+      }
+      :start_over => {
+        attempt.start_over()
+        if trail.last() != trail[0] { trail.push(trail[0]) }
       }
       :take_back => if attempt.take_back() { _ = trail.pop() }
       :check => _ = attempt.check()

@@ -14,6 +14,10 @@ pub const opening = Remark {
   text: "Look over the swatch, and choose the column that needs mending.",
 }
 
+pub const started_over = Remark {
+  text: "The swatch is as you found it. If you didn’t mean that, Undo brings your work back.",
+}
+
 pub const no_column = Remark { text: "Choose a column of the swatch first.", tone: :caution }
 
 pub fn about_column(swatch: Swatch, at: ColumnIndex) -> Remark {
