@@ -1,13 +1,13 @@
 // One try at an exercise. The page's handlers can change it only by the methods here.
-import extra/undo
 import ../rules/stitch { ColumnIndex }
 import ../rules/swatch { Move, Setup, Swatch }
 import ../rules/verdict
 import ./lessons
 
-const undo_limit = 1000
-
 pub data NoColumn {}
+
+// Something that changed the swatch, and that Undo can take back.
+pub type Step = make(Move, ColumnIndex) | start_over
 
 pub type Attempt {
   // The lesson that a pass would tick. A rehearsal or a mystery has none.
@@ -17,20 +17,16 @@ pub type Attempt {
   // The column that the tools act on. Finding the right one is the learner's first job.
   pub readonly selected: ColumnIndex? = none,
   pub readonly is_debriefing: Bool = false,
-  history: undo.History<Swatch>,
+  pub readonly steps: List<Step>,
 }
-  claim @history.max_steps == undo_limit
+  // The steps tell the whole story, so they're all that Undo needs.
+  claim @piece == outcome(@setup, @steps)
 
 pub fn Attempt.new(setup: Setup, lesson: lessons.Number?) -> Attempt {
   claim result.piece == Swatch(setup) and result.setup == setup and result.lesson == lesson
   claim result.selected is none and not result.is_debriefing and not result.can_undo()
 
-  Attempt {
-    lesson,
-    setup,
-    piece: Swatch(setup),
-    history: undo.History<Swatch>.new(max_steps: undo_limit),
-  }
+  Attempt { lesson, setup, piece: Swatch(setup), steps: [] }
 }
 
 pub fn Attempt.select(edit self, at: ColumnIndex) {
@@ -48,18 +44,18 @@ pub fn Attempt.make(edit self, move: Move) {
   claim succeeds
     == old ((@selected is not none or move == :turn) and @piece.refusal(move, at) is none)
   claim if fails { identical(self, old self) } else { @piece == after_move(old @piece, move, at) }
-  claim identical(self, Attempt { ..old self, piece: @piece, history: @history })
+  claim identical(self, Attempt { ..old self, piece: @piece, steps: @steps })
 
   // Undo brings back the whole swatch, with any loop that ran and the counts of what was undone.
   claim if succeeds { @can_undo() and @after_undo().piece == old @piece }
 
-  // A second Undo then does what the first would have done, had this move not been made.
-  claim if succeeds { @after_undo().after_undo().piece == old @after_undo().piece }
+  // Any further Undo then does what it would have done, had this move not been made.
+  claim if succeeds { @after_undo().steps == old @steps }
 
   if @selected is none and move != :turn { fail NoColumn {} }
-  before = @piece
-  @piece.make(move, @column_in_hand())
-  @history.record(before)
+  in_hand = @column_in_hand()
+  @piece.make(move, in_hand)
+  @steps.push(:make(move, in_hand))
 }
 
 pub fn Attempt.start_over(edit self) {
@@ -68,8 +64,9 @@ pub fn Attempt.start_over(edit self) {
 
   // A slip of the finger costs nothing: if there was any work to lose, Undo brings it back.
   claim if @piece != old @piece { @can_undo() and @after_undo().piece == old @piece }
+  claim if @piece != old @piece { @after_undo().steps == old @steps }
 
-  if not @is_as_found() { @history.record(@piece) }
+  if not @is_as_found() { @steps.push(:start_over) }
   @piece = Swatch(@setup)
   @selected = none
   @is_debriefing = false
@@ -77,15 +74,18 @@ pub fn Attempt.start_over(edit self) {
 
 pub fn Attempt.is_as_found(self) -> Bool { @piece == Swatch(@setup) }
 
-pub fn Attempt.can_undo(self) -> Bool { @history.can_undo() }
+pub fn Attempt.can_undo(self) -> Bool { not @steps.is_empty() }
 
 // Returns false if there's no move to take back.
 pub fn Attempt.take_back(edit self) -> Bool {
   claim result == old @can_undo()
   claim if not result { identical(self, old self) }
-  claim identical(self, Attempt { ..old self, piece: @piece, history: @history })
+  claim if result { @steps == (old @steps)[..old @steps.size - 1] }
+  claim identical(self, Attempt { ..old self, piece: @piece, steps: @steps })
 
-  @history.undo(edit @piece)
+  if @steps.pop() is none { return false }
+  @piece = replay(@setup, @steps)
+  true
 }
 
 // Opens the debrief, and gives the lesson that has earned a tick.
@@ -105,6 +105,34 @@ pub fn Attempt.keep_working(edit self) {
   claim identical(self, Attempt { ..old self, is_debriefing: false })
 
   @is_debriefing = false
+}
+
+fn replay(setup: Setup, steps: [Step]) -> Swatch {
+  claim result == outcome(setup, steps)
+
+  var piece = Swatch(setup)
+  for done, step in steps {
+    invariant piece == outcome(setup, steps[..done])
+
+    piece = after_step(piece, step, setup)
+  }
+
+  piece
+}
+
+spec fn outcome(setup: Setup, steps: [Step]) -> Swatch {
+  last = steps.last() else return Swatch(setup)
+  after_step(outcome(setup, steps[..steps.size - 1]), last, setup)
+}
+
+// A move that the rules refuse changes nothing.
+fn after_step(take piece: Swatch, step: Step, setup: Setup) -> Swatch {
+  match step {
+    :make(move, at) => piece.make(move, at) catch _ {}
+    :start_over => piece = Swatch(setup)
+  }
+
+  piece
 }
 
 // A claim can't edit a value, so these two give it an edited copy.

@@ -1,11 +1,14 @@
-type Step = choose(ColumnIndex) | make(Move) | start_over | take_back | check | keep_working
+type Press = choose(ColumnIndex) | make(Move) | start_over | take_back | check | keep_working
 
-test "Undo goes back through every swatch that the moves led to" (setup: Setup, steps: List<Step>) {
+test "Undo goes back through every swatch that the moves led to" (
+  setup: Setup,
+  presses: List<Press>,
+) {
   var attempt = Attempt(setup, none)
   var trail: List<Swatch> = [attempt.piece]
   attempt.select(0)
-  for step in steps {
-    match step {
+  for press in presses {
+    match press {
       :choose(at) => attempt.select(at)
       :make(move) => {
         attempt.make(move) catch _ { continue }
@@ -29,10 +32,10 @@ test "Undo goes back through every swatch that the moves led to" (setup: Setup, 
   }
 }
 
-test "Undo reaches back a thousand moves" {
+test "Undo reaches back to the start, even after a thousand moves" {
   var attempt = Attempt(Setup { pattern: :rib, mistakes: [] }, none)
   for _ in 0..1001 { attempt.make(:turn) }
   var taken_back = 0
   while attempt.take_back() { taken_back += 1 }
-  expect (taken_back, attempt.piece.facing) == (1000, :wrong)
+  expect (taken_back, attempt.piece.facing) == (1001, :right)
 }
