@@ -8,7 +8,7 @@ beside the pattern, and points out skipped strands and unnecessary unraveling.
 There are eight lessons, and a **Coach** that gives the next step from wherever you've got to.
 **Your own mistake** sets up a swatch like the one on your needles, or a mystery one, with a link to
 post to your group. **Guide** shows what each fault looks like, and lists the keys. The browser
-remembers which lessons you've passed, but a reload starts the open swatch over.
+remembers which lessons you've passed, and a tab keeps each repair that you begin until it's closed.
 
 It's written in Stet, whose pages are experimental, and it has been tried only in Chromium. It has
 no server. These commands need Node 22.15 or later.
@@ -35,7 +35,11 @@ SPEC.md leaves the rest open, and these are the page's choices.
 - A reversed stitch has to come out, but a twisted one can be turned on the hook. Undoing more than
   that, letting a loop run further, or redoing your own stitches is unnecessary unraveling. It's
   reported, and doesn't fail the repair. A move that you take back with Undo isn't counted.
-- Undo reaches back 1,000 moves.
+- Undo reaches back to the first move, and takes back Start over too.
+- After a reload, or on coming back to an exercise in the same tab, its repair is as you left it, with
+  no column chosen. A new tab starts afresh. If the browser won't store the repair, the page says
+  nothing, and a reload loses it.
+- Dragging the live loop down releases each loop that the pointer passes, and nothing for a skipped row.
 - A lesson is ticked when you check a repair of it that passes, and then stays ticked.
 - Unlike wool, the swatch shows a skipped strand on both faces, and its edge columns unravel just as
   the others do.
@@ -80,11 +84,15 @@ These hold for every swatch and every series of moves.
 
 - An attempt makes each move in the chosen column, by the rules above. Choosing a column, checking and
   going back to work leave the swatch and its Undo history alone.
-- Undo after a move brings back the whole swatch as it was, counts included, and a second Undo goes
-  back one more. Going further is only tested.
+- The swatch is always what the attempt's steps make of a fresh one. Undo takes off just the last
+  step, however many there are, so it brings back the whole swatch as it was before that move or
+  Start over, counts included.
+- An attempt that's picked up from its steps has the same swatch. Saving the steps, and finding them
+  again under the right exercise, are only tested.
 - A check awards the attempt's lesson exactly when the repair passes. No handler records a pass that a
-  check hasn't just awarded, or saves one another way. That each button calls the right method, and
-  that an award is then saved and shown, are only tested. These proofs about handlers rely on Stet's
+  check hasn't just awarded, and nothing is stored except by recording a pass or saving a repair.
+  That each button calls the right method, that an award is then saved and shown, and that saving a
+  repair leaves the ticks alone, are only tested. These proofs about handlers rely on Stet's
   experimental model of a page.
 
 **The coach** (rules/coach.stet)
@@ -122,7 +130,8 @@ about real yarn are neither proved nor tested.
 | words/ | The commentary, findings and hints |
 | The rest | The page's state, which is mostly in bench.stet, and its views |
 
-The page uses Stet's look, icons, dialog, toasts, tooltips, shortcuts and extra/undo. It leaves out
+The page uses Stet's look, icons, dialog, toasts, tooltips and shortcuts. It leaves out extra/undo,
+which keeps whole swatches where a short list of steps can be saved;
 extra/data_table, since a knitting chart is a picture with nothing to sort; widgets/tabs, since
 lessons are links and the arrow keys choose columns; and extra/zoomable, since the swatch always
 fits, and dragging on it unravels.

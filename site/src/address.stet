@@ -25,6 +25,15 @@ pub live exercise = if @own_mistake is some(described) {
   lessons.numbered(@lesson_number)
 }
 
+// This is the same for every address that opens the same exercise, and differs for any other.
+pub live exercise_name: Text = if @own_mistake is some(it) {
+  "{it.pattern.name} {it.flaw.name} {it.column} {it.rows_down}"
+} else if @mystery_seed is some(seed) {
+  "mystery {seed}"
+} else {
+  "lesson {@lesson_number}"
+}
+
 fn read_own_mistake() -> OwnMistake? {
   OwnMistake {
     pattern: try Pattern.from_name(try router.query("pattern")),

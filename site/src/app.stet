@@ -12,6 +12,7 @@ import ./progress
 import ./reading { Reading }
 import ./stage { Commentary, Stage }
 import ./toolbox { Toolbox }
+import ./workbag
 
 const config = site.Config { base: "./" }
 
@@ -20,7 +21,7 @@ claim before progress.record_pass(lesson) {
   any Attempt.check returned earned { earned == lesson }
 }
 
-claim never uses Storage.set except [progress.record_pass]
+claim never uses Storage.set except [progress.record_pass, workbag.keep]
 
 // No handler throws the learner's work away by putting a new attempt in its place.
 claim never uses Attempt.new except [bench.open_exercise]

@@ -5,6 +5,7 @@ import ./progress
 import ./rules/stitch { ColumnIndex }
 import ./rules/swatch { Move, Refusal }
 import ./words/remarks { Remark }
+import ./workbag
 
 var current = open_exercise()
 pub var remark = remarks.opening
@@ -16,17 +17,22 @@ pub live can_undo = @current.can_undo()
 pub live is_as_found = @current.is_as_found()
 
 task follow_the_address {
-  restart on address.exercise
+  restart on address.exercise_name
 
   @current = open_exercise()
-  @remark = remarks.opening
+  @remark = if @is_as_found { remarks.opening } else { remarks.picked_up }
 }
 
-fn open_exercise() -> Attempt { Attempt(address.exercise.setup, address.lesson) }
+fn open_exercise() -> Attempt {
+  Attempt(address.exercise.setup, address.lesson, workbag.steps_of(address.exercise_name))
+}
+
+fn save() { workbag.keep(address.exercise_name, @current.steps) }
 
 pub fn start_over() {
   @remark = if @is_as_found { remarks.opening } else { remarks.started_over }
   @current.start_over()
+  save()
 }
 
 pub fn select(at: ColumnIndex) {
@@ -49,11 +55,13 @@ pub fn make(move: Move) {
     return
   }
 
+  save()
   @remark = remarks.after_move(move, @current.column_in_hand(), before, @piece)
 }
 
 pub fn take_back() {
   if @current.take_back() { @remark = Remark { text: "You took back your last move." } }
+  save()
 }
 
 pub fn check() {

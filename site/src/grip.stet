@@ -30,11 +30,16 @@ pub view Grip(at: ColumnIndex, ...div) {
   }
 
   fn follow(event: PointerEvent) {
+    var loops_passed = 0
     if edit @drag is some(held) and held.pointer == event.id {
       while event.client_y >= held.next_row_y and held.has_loop.pop() is some(has_loop) {
         held.next_row_y += held.row_height
-        if has_loop and bench.can_release() { bench.make(:release) }
+        if has_loop { loops_passed += 1 }
       }
+    }
+
+    for _ in 0..loops_passed {
+      if bench.can_release() { bench.make(:release) }
     }
   }
 

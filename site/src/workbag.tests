@@ -1,5 +1,5 @@
-import test_tabs { BrowserTab, open_tab }
-import ./steps { click_each, loose_rows, pull }
+import test_tabs { BrowserTab, css, open_blank_tab, open_tab, role }
+import ./steps { click_each, commentary, loose_rows, pull }
 
 with test_tabs
 
@@ -67,4 +67,72 @@ test "after any detour, each kind of exercise is as it was left, and Undo goes o
   expect look_over(tab) == latest
   tab.click("Undo")
   expect look_over(tab) == earlier
+}
+
+test "Undo and Start over are kept too, and a repair is announced when it's picked up" {
+  tab = open_tab("/?lesson=2")
+  click_each(tab, ["Column 7", "Release a row", "Release a row", "Undo"])
+  tab.reload()
+  expect commentary(tab).starts_with("Here’s your repair as you left it.")
+  tab.click("Start over")
+  tab.reload()
+  expect commentary(tab).starts_with("Look over the swatch") and tab.is_disabled("Start over")
+  click_each(tab, ["Undo", "Column 7"])
+  expect loose_rows(tab) == "10"
+}
+
+test "each exercise has its own repair, even where two begin with the same swatch" {
+  set_time_limit(120s)
+  own = "/?pattern=stockinette&stitch=dropped&column=5&down=4"
+  addresses: List<Text> = [
+    "/?lesson=1",
+    "/?lesson=2",
+    "/?mystery=1",
+    "/?mystery=2",
+    own,
+    own.replace("stockinette", "rib"),
+    own.replace("dropped", "twisted"),
+    own.replace("5", "4"),
+    own.replace("4", "5"),
+  ]
+  tab = open_blank_tab()
+  for address in addresses {
+    tab.visit(address)
+    expect tab.is_disabled("Undo")
+    tab.click("Turn the work")
+  }
+
+  tab.visit("/")
+  expect tab.is_enabled("Undo")
+}
+
+test "a finished repair that's picked up earns its tick only when it's checked" {
+  tab = open_tab("/")
+  click_each(tab, ["Column 5", "Hook from the front"])
+  pull(tab, [7, 8, 9, 10])
+  tab.click("Onto the needle")
+  tab.reload()
+  expect tab.count(css(".lesson.done")) == 0 and tab.stored_keys(:local).is_empty()
+  tab.click("Check my repair")
+  expect tab.texts(css(".lesson.done")) == ["1"]
+}
+
+test "saved steps that can't be read or can't be made leave the swatch as it was found" {
+  (steps, is_readable) = each(
+    (`[{"make":["release",4]`, false),
+    (`[{"make":["release",9]}]`, false),
+    (`[{"make":[{"pull":7},4]}]`, true),
+  )
+  tab = open_blank_tab()
+  tab.store(:session, "knitting-rescue-repairs", `{"repairs":{"lesson 1":` + steps + "}}")
+  tab.visit("/")
+  tab.click("Column 5")
+  expect loose_rows(tab) == "7 8 9 10" and tab.is_enabled("Undo") == is_readable
+}
+
+test "in a browser that can't store it, the repair goes on without complaint" {
+  tab = open_tab("/?lesson=2")
+  tab.set_storage_full(true)
+  click_each(tab, ["Column 7", "Release a row", "Release a row", "Release a row", "Undo"])
+  expect loose_rows(tab) == "9 10" and tab.texts(role(:alert)).join("") == ""
 }

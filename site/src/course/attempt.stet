@@ -1,4 +1,5 @@
 // One try at an exercise. The page's handlers can change it only by the methods here.
+import json { Json }
 import ../rules/stitch { ColumnIndex }
 import ../rules/swatch { Move, Setup, Swatch }
 import ../rules/verdict
@@ -8,6 +9,7 @@ pub data NoColumn {}
 
 // Something that changed the swatch, and that Undo can take back.
 pub type Step = make(Move, ColumnIndex) | start_over
+pub Step is Json
 
 pub type Attempt {
   // The lesson that a pass would tick. A rehearsal or a mystery has none.
@@ -19,14 +21,21 @@ pub type Attempt {
   pub readonly is_debriefing: Bool = false,
   pub readonly steps: List<Step>,
 }
-  // The steps tell the whole story, so they're all that Undo needs.
+  // The steps tell the whole story, so they're all that Undo needs, and all that has to be saved.
   claim @piece == outcome(@setup, @steps)
 
-pub fn Attempt.new(setup: Setup, lesson: lessons.Number?) -> Attempt {
-  claim result.piece == Swatch(setup) and result.setup == setup and result.lesson == lesson
-  claim result.selected is none and not result.is_debriefing and not result.can_undo()
+// With `steps`, this picks up an attempt where it was left.
+pub fn Attempt.new(setup: Setup, lesson: lessons.Number?, steps: [Step] = []) -> Attempt {
+  claim result.setup == setup and result.lesson == lesson and result.steps == steps
+  claim if steps.is_empty() { result.piece == Swatch(setup) and not result.can_undo() }
+  claim result.selected is none and not result.is_debriefing
 
-  Attempt { lesson, setup, piece: Swatch(setup), steps: [] }
+  Attempt { lesson, setup, piece: replay(setup, steps), steps }
+}
+
+// An attempt that's picked up again has the same swatch, down to the counts of what was undone.
+pub proof fn steps_bring_it_back(left: Attempt) {
+  claim Attempt(left.setup, left.lesson, left.steps).piece == left.piece
 }
 
 pub fn Attempt.select(edit self, at: ColumnIndex) {
@@ -125,7 +134,7 @@ spec fn outcome(setup: Setup, steps: [Step]) -> Swatch {
   after_step(outcome(setup, steps[..steps.size - 1]), last, setup)
 }
 
-// A move that the rules refuse changes nothing.
+// Saved steps may have been altered, so one may be refused. It then changes nothing.
 fn after_step(take piece: Swatch, step: Step, setup: Setup) -> Swatch {
   match step {
     :make(move, at) => piece.make(move, at) catch _ {}

@@ -1,4 +1,5 @@
 // One stitch, and how it looks from each face of the work.
+import json { Json }
 
 pub const row_count = 10
 pub const column_count = 9
@@ -22,6 +23,7 @@ pub table Face | label: Str {
 
 // Where the hook enters a loop, from the point of view of whoever holds the work.
 pub type Side = front | rear
+pub Side is Json
 
 pub fn Kind.opposite(self) -> Kind {
   if self == :knit { :purl } else { :knit }

@@ -1,4 +1,5 @@
 // The piece of knitting, and everything that the learner's hands can do to it.
+import json { Json }
 import ./column { Column, Flaw, Hold, MistakeRow }
 import ./pattern { Pattern }
 import ./stitch { ColumnIndex, Face, Row, Side, Stitch, column_count }
@@ -14,6 +15,7 @@ pub data Setup {
 }
 
 pub type Move = hook(Side) | release | pull(Row) | twist | pin | needle | turn
+pub Move is Json
 
 pub type Refusal = already_there | front_only | at_cast_on | not_on_hook | strand_in_use
 

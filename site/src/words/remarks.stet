@@ -14,6 +14,10 @@ pub const opening = Remark {
   text: "Look over the swatch, and choose the column that needs mending.",
 }
 
+pub const picked_up = Remark {
+  text: "Here’s your repair as you left it. Choose a column to go on, or start over.",
+}
+
 pub const started_over = Remark {
   text: "The swatch is as you found it. If you didn’t mean that, Undo brings your work back.",
 }

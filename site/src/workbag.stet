@@ -1,0 +1,16 @@
+// The repairs that have been begun in this tab. They outlast a reload, and go when it's closed.
+import json { Json }
+import storage
+import ./course/attempt { Step }
+
+// Each exercise's steps are under its name.
+data Workbag { repairs: Map<Text, List<Step>> = Map() }
+Workbag is Json
+
+// A browser that won't store this would otherwise complain at every move.
+live saved =
+  storage.slot("knitting-rescue-repairs", Workbag {}, area: :session, shows_notice: false)
+
+pub fn steps_of(exercise: Str) -> List<Step> { @saved.value.repairs.get(exercise) else [] }
+
+pub fn keep(exercise: Str, steps: [Step]) { @saved.change(it => it.repairs[exercise] = steps) }
