@@ -99,14 +99,16 @@ These hold for every swatch and every series of moves.
 
 - The coach has no more advice exactly when every column matches and is on the needle.
 - It never advises a move that would be refused or would make a loop run, a release in a faultless
-  chain, or a pull that doesn't make the pattern's next stitch.
+  chain, or a pull that doesn't make the pattern's next stitch. Nor does it advise twisting an open
+  loop, putting an unmended column on the needle, or taking the hook out of another column.
 
 The proofs are about calls that return. That the page never panics is only tested.
 
 ## What's only tested
 
 - That the number "needed" is enough, and that the coach reaches a pass from any mess. The tests try
-  each kind of mistake in each row of one column of each pattern, and generated swatches and moves.
+  each kind of mistake in each row of one column of each pattern, generated swatches and moves, and
+  swatches whose every column is botched.
 - That the five patterns are the ones that their names say, and each lesson's mistakes.
 - That the yarn shows each purl, twist, skipped strand and change of order. The tests measure every
   stitch of generated botched swatches, in each pattern and on both faces.

@@ -32,6 +32,21 @@ pub fn advise(swatch: Swatch) -> Advice? {
     }
   }
 
+  // Nor does it have a sound loop twisted, or an unmended column put back on the needle.
+  claim if result is some(advice) {
+    column = swatch.columns[advice.at]
+    match advice.move {
+      :twist => column.live_loop().is_twisted
+      :needle => column.stitches == swatch.pattern.column(advice.at)
+      else => true
+    }
+  }
+
+  // Nor does it take the hook out of one column's loop to use it in another.
+  claim if result is some(advice) and advice.move is :hook(_) {
+    every other, column in swatch.columns { other == advice.at or column.hold != :hook }
+  }
+
   at = try column_to_mend(swatch)
   for other in 0..column_count {
     if other != at and swatch.columns[other].hold == :nothing {

@@ -1,5 +1,5 @@
 import ./column { Flaw }
-import ./helpers { middle, worked }
+import ./helpers { botched, middle, worked }
 import ./pattern { Pattern }
 import ./stitch { Face }
 import ./swatch { Mistake, Setup }
@@ -58,4 +58,22 @@ test "the coach gets out of any mess, and lets nothing run" (
   _ = follow(edit swatch)
   expect verdict.passes(swatch)
   expect swatch.columns.sum(column => column.ran) == ran_before
+}
+
+// Generated moves seldom get as far as a skipped or swapped strand.
+test "the coach mends a swatch whose every column is botched, undoing no more than it must" (
+  pattern: Pattern,
+  facing: Face,
+  seed: Int,
+) {
+  var swatch = botched(pattern, facing, seed)
+  unsound = List.filled_by(column_count, at => {
+    chain = swatch.columns[at].stitches
+    chain.size - unraveling.sound_height(chain, pattern.column(at))
+  })
+
+  undone_before = swatch.columns.sum(column => column.unraveled)
+  _ = follow(edit swatch)
+  expect verdict.passes(swatch)
+  expect swatch.columns.sum(column => column.unraveled) == undone_before + unsound.sum()
 }
