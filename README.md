@@ -16,6 +16,7 @@ no server. These commands need Node 22.15 or later.
     stet run --watch    # serves the page
     stet prove          # proves the claims
     stet test           # runs the tests, a few of them in Chromium
+    stet test --scripts # also measures the marks' contrast, which needs Python 3.10
     stet release        # writes the site to site/dist
 
 ## The rules
@@ -116,11 +117,12 @@ The proofs are about calls that return. That the page never panics is only teste
   chart. All five kinds are compared with answers worked out by hand, at both edges and on both faces.
 - That the page shows what the rules say. Six careless repairs are made on the page and on a plain
   swatch, and the yarn, read-out, rings, charts, figures and findings are compared.
-- The commentary, hints, buttons, keys, dragging, links, saved progress (also from two tabs at once)
-  and the fit on a phone.
+- That the rings, the chart's symbols and the swatch's numbers stand out in light, dark and
+  high-contrast colors. test/marks_stand_out.py measures their pixels in one debrief.
+- The commentary, hints, buttons, keys, dragging, links, saved ticks and repairs (also from two tabs at
+  once) and the fit on a phone.
 
-Tests see that a mark is there and isn't hidden, but can't read its color. The colors and the tips
-about real yarn are neither proved nor tested.
+The yarn's colors and the tips about real yarn are neither proved nor tested.
 
 ## The code
 

@@ -5,6 +5,8 @@
   color: #c5cbe0;
   background: radial-gradient(ellipse at 50% 40%, #272c42, #1b1f30);
   user-select: none;
+  /* High contrast would take the mat away, and leave the white marks on white. */
+  forced-color-adjust: none;
 }
 
 /* This is one of the picture's own units, so that HTML can be laid over it exactly. */
@@ -51,7 +53,7 @@ svg { display: block; width: 100% }
 }
 
 .column span { margin-bottom: calc(6 * var(--unit)); font-weight: 700 }
-.work .column:disabled { opacity: 1; cursor: default }
+.work .column:disabled { color: inherit; opacity: 1; cursor: default }
 .column:enabled:hover { box-shadow: 0 0 0 1px #fff4 }
 .column:enabled[aria-pressed="true"] { color: #fff; box-shadow: 0 0 0 1.5px #fffa }
 
