@@ -19,6 +19,25 @@ no server. These commands need Node 22.15 or later.
     stet test --scripts # also measures the marks' contrast, which needs Python 3.10
     stet release        # writes the site to site/dist
 
+## Questions for the owner
+
+SPEC.md doesn't settle these. Each says what the page does today, and then the alternative.
+
+- **Should turning the work move the hook to the other side?** A hook that's in from the front stays in
+  from the front, so lesson 5 is just turn and pull. A real hook would end up behind, and the knitter
+  would have to put it in again.
+- **Should an edge column be offered?** Columns 1 and 9 ladder like the rest. In wool an edge comes
+  undone in loops of two rows, so rehearsing one here teaches a repair that won't carry over.
+- **Should a skipped strand show on both faces?** It does, so that it can't be missed. In wool it floats
+  across one.
+- **Should a column that's left on a pin pass?** It does. The page could ask for the needle.
+- **What's unnecessary?** Taking a twisted stitch right out, as many knitters do, counts as one wasted
+  stitch, and waste that's taken back with Undo counts as none. Either could go the other way.
+- **Should a damaged link say so?** One such as `?mystery=12.`, with a sentence's full stop, opens
+  lesson 1 without a word.
+- **How long should a repair be kept?** It's kept until the tab closes, even once it has passed. It
+  could last between visits, or a passed lesson could open afresh.
+
 ## The rules
 
 - Each loose strand belongs to one row, and using it out of order leaves a visible fault.
@@ -42,8 +61,6 @@ SPEC.md leaves the rest open, and these are the page's choices.
   nothing, and a reload loses it.
 - Dragging the live loop down releases each loop that the pointer passes, and nothing for a skipped row.
 - A lesson is ticked when you check a repair of it that passes, and then stays ticked.
-- Unlike wool, the swatch shows a skipped strand on both faces, and its edge columns unravel just as
-  the others do.
 
 ## What's proved
 
@@ -131,11 +148,10 @@ The yarn's colors and the tips about real yarn are neither proved nor tested.
 | rules/ | Stitches, columns, moves, the verdict and the coach. It has no vars or views |
 | picture/ | Lays each row's yarn out in three dimensions, and paints it in layers of depth |
 | course/ | The lessons, rehearsals and mysteries, and one attempt at any of them |
-| words/ | The commentary, findings and hints |
+| words/ | The commentary, read-out, findings and hints |
 | The rest | The page's state, which is mostly in bench.stet, and its views |
 
 The page uses Stet's look, icons, dialog, toasts, tooltips and shortcuts. It leaves out extra/undo,
-which keeps whole swatches where a short list of steps can be saved;
-extra/data_table, since a knitting chart is a picture with nothing to sort; widgets/tabs, since
-lessons are links and the arrow keys choose columns; and extra/zoomable, since the swatch always
-fits, and dragging on it unravels.
+since that keeps whole swatches and the saved steps already serve; extra/data_table, since a knitting
+chart is a picture with nothing to sort; widgets/tabs, since lessons are links and the arrow keys
+choose columns; and extra/zoomable, since the swatch always fits, and dragging on it unravels.

@@ -9,8 +9,7 @@ data Drag {
   // These two are in the screen's pixels.
   row_height: F64,
   next_row_y: F64,
-  // For each row that's still to be passed, lowest first, whether it had a loop when the drag
-  // began.
+  // Whether each row that's still to be passed had a loop when the drag began, lowest first.
   has_loop: List<Bool>,
 }
 

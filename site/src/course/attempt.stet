@@ -85,7 +85,7 @@ pub fn Attempt.is_as_found(self) -> Bool { @piece == Swatch(@setup) }
 
 pub fn Attempt.can_undo(self) -> Bool { not @steps.is_empty() }
 
-// Returns false if there's no move to take back.
+// Returns false if there's no step to take back.
 pub fn Attempt.take_back(edit self) -> Bool {
   claim result == old @can_undo()
   claim if not result { identical(self, old self) }
