@@ -19,42 +19,31 @@ no server. These commands need Node 22.15 or later.
     stet test --scripts # also measures the marks' contrast, which needs Python 3.10
     stet release        # writes the site to site/dist
 
-## Questions for the owner
-
-SPEC.md doesn't settle these. Each says what the page does today, and then the alternative.
-
-- **Should turning the work move the hook to the other side?** A hook that's in from the front stays in
-  from the front, so lesson 5 is just turn and pull. A real hook would end up behind, and the knitter
-  would have to put it in again.
-- **Should an edge column be offered?** Columns 1 and 9 ladder like the rest. In wool an edge comes
-  undone in loops of two rows, so rehearsing one here teaches a repair that won't carry over.
-- **Should a skipped strand show on both faces?** It does, so that it can't be missed. In wool it floats
-  across one.
-- **Should a column that's left on a pin pass?** It does. The page could ask for the needle.
-- **What's unnecessary?** Taking a twisted stitch right out, as many knitters do, counts as one wasted
-  stitch, and waste that's taken back with Undo counts as none. Either could go the other way.
-- **Should a damaged link say so?** One such as `?mystery=12.`, with a sentence's full stop, opens
-  lesson 1 without a word.
-- **How long should a repair be kept?** It's kept until the tab closes, even once it has passed. It
-  could last between visits, or a passed lesson could open afresh.
-
 ## The rules
 
 - Each loose strand belongs to one row, and using it out of order leaves a visible fault.
 - A knit stitch on one face is always a purl on the other.
 - The repair passes only when every stitch matches and no loop is unsecured.
 
-SPEC.md leaves the rest open, and these are the page's choices.
+SPEC.md leaves the rest open. The owner has settled these.
+
+- A skipped strand shows on both faces, so that it can't be missed, though in wool it floats across one.
+- A finished column passes on a pin.
+- Taking a twisted stitch right out is waste, since it can be turned on the hook.
+- What Undo takes back isn't waste.
+- A repair lasts until its tab closes, even once it has passed.
+
+These are the page's choices.
 
 - "Front" and "rear" are where the hook enters the loop, as you hold the work. The front makes a knit
   on the face that you see, and the rear makes a purl. Lesson 5 allows only the front.
-- A loop is secure on the needle or on a pin, and not on the hook. So a finished column that's still
-  pinned passes, with a reminder.
+- A loop is secure on the needle or on a pin, and not on the hook. A finished column that's still pinned
+  gets a reminder.
 - A loop that nothing holds runs down a row whenever you turn the work, or release or pull in another
   column. Nothing goes below row 1, the cast-on.
 - A reversed stitch has to come out, but a twisted one can be turned on the hook. Undoing more than
   that, letting a loop run further, or redoing your own stitches is unnecessary unraveling. It's
-  reported, and doesn't fail the repair. A move that you take back with Undo isn't counted.
+  reported, and doesn't fail the repair.
 - Undo reaches back to the first move, and takes back Start over too.
 - After a reload, or on coming back to an exercise in the same tab, its repair is as you left it, with
   no column chosen. A new tab starts afresh. If the browser won't store the repair, the page says
