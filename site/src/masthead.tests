@@ -1,5 +1,5 @@
 import test_tabs { css, open_tab }
-import ./steps { click_each, commentary, drawn_bumps }
+import ./steps { click_each, commentary, drawn_bumps, loose_rows }
 
 with test_tabs
 
@@ -26,10 +26,21 @@ test "the chart shows the pattern, and the swatch shows the mistake" {
   expect drawn_bumps(tab, 3, 488.0) == [5] and drawn_bumps(tab, 7, 232.0) == [5, 7]
 }
 
-test "the garter lesson has the learner turn the work to purl" {
+test "the garter lesson has the learner turn the work and put the hook in again, to purl" {
   tab = open_tab("/?lesson=5")
   click_each(tab, ["Column 4", "Hook from the rear"])
   expect commentary(tab).ends_with("Turn the work instead.")
   click_each(tab, ["Hook from the front", "Turn the work", "Pull row 6"])
+  expect loose_rows(tab) == "6 7 8 9 10"
+  expect commentary(tab).ends_with("Put it in again from the front.")
+  expect tab.name_of(css(".toolbox [aria-pressed=true]")) == "Hook from the rear"
+  click_each(tab, ["Hook from the front", "Pull row 6"])
   expect commentary(tab) == "Row 6 is a knit on the wrong side, and so a purl on the right side."
+  for row in 7..=10 {
+    click_each(tab, ["Turn the work", "Hook from the front", "Pull row {row}"])
+  }
+
+  click_each(tab, ["Onto the needle", "Check my repair"])
+  expect tab.texts(css(".figures dd")) == ["90 of 90", "9 of 9", "0 (0 needed)"]
+  expect tab.texts(css(".lesson.done")) == ["5"]
 }

@@ -96,3 +96,18 @@ test "Undo brings back a repair after Start over, from the tools or from the deb
   tab.click("Undo")
   expect loose_rows(tab) == "9 10"
 }
+
+test "a hook that's in from the front is in from the rear once the work is turned" {
+  tab = open_tab("/")
+  click_each(tab, ["Column 5", "Hook from the front", "Turn the work"])
+  expect tab.name_of(css(".toolbox [aria-pressed=true]")) == "Hook from the rear"
+  expect tab.count(css(".hook.behind")) == 1
+  expect commentary(tab).ends_with("The hook turned with the work, and is now in from the rear.")
+  for row in 7..=10 {
+    tab.click("Pull row {row}")
+    expect commentary(tab).starts_with("Row {row} is a purl on the wrong side")
+  }
+
+  click_each(tab, ["Onto the needle", "Check my repair"])
+  expect tab.is_visible("Mended, without a stitch wasted")
+}
