@@ -177,6 +177,13 @@ pub fn Swatch.make(edit self, move: Move, at: ColumnIndex) {
   claim @hook_side == if succeeds and move is :hook(side) { side } else { old @hook_side }
   claim (@facing != old @facing) == (move == :turn)
 
+  // Until a hook is put in again, nothing changes which stitch it will make on the right side.
+  claim if move is not :hook(_) and @columns.any(it => it.hold == :hook) {
+    every strand: Row {
+      Stitch.hooked(strand, @hook_side, @facing) == old Stitch.hooked(strand, @hook_side, @facing)
+    }
+  }
+
   // A loose loop runs one row when the work is turned, or another column is released or pulled,
   // unless it's at the cast-on. Nothing else changes the stitches of a column that isn't in hand.
   claim every other, before in old @columns {
