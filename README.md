@@ -36,7 +36,11 @@ SPEC.md leaves the rest open. The owner has settled these.
 These are the page's choices.
 
 - "Front" and "rear" are where the hook enters the loop, as you hold the work. The front makes a knit
-  on the face that you see, and the rear makes a purl. Lesson 5 allows only the front.
+  on the face that you see, and the rear makes a purl.
+- A hook that's in a loop turns with the work, so the front becomes the rear and the rear the front.
+  Choosing the other side puts it in again, and no loop runs.
+- Lesson 5 allows only the front. After a turn, a pull is refused until the hook is in from the front
+  again. A twist is allowed from either side.
 - A loop is secure on the needle or on a pin, and not on the hook. A finished column that's still pinned
   gets a reminder.
 - A loop that nothing holds runs down a row whenever you turn the work, or release or pull in another
@@ -65,10 +69,14 @@ These hold for every swatch and every series of moves.
   after a release or once the hook has left. Nothing else changes what holds it.
 - A stitch is a knit on one face exactly when it's a purl on the other. A pull from the front makes a
   knit on the face in view, and one from the rear makes a purl.
+- Turning the work never changes which stitch a hook that stays in its loop will make on the right
+  side, and nor does any move but putting it in again. Where only the front is allowed, every pull
+  makes a knit on the face in view.
 - A loose loop above the cast-on runs one row exactly when the work is turned, or another column is
   released or pulled. Neither turning nor work elsewhere changes a secured column.
 - A move is refused only if it's impossible, isn't allowed in the lesson, or would change nothing. So
-  any loose strand can be pulled once the loop is on the hook. A refused move changes nothing.
+  any loose strand can be pulled once the loop is on the hook, from a side that the lesson allows. A
+  refused move changes nothing.
 
 **The verdict** (rules/verdict.stet and unraveling.stet)
 

@@ -30,6 +30,20 @@ test "the coach starts the first lesson, and talks the learner back from a skipp
   ]
 }
 
+test "in the garter lesson the coach has the hook put in again after each turn" {
+  tab = open_tab("/?lesson=5")
+  click_each(tab, ["Coach", "Column 4"])
+  expect follow(tab)[..7] == [
+    "Catch the loop with the hook, from the front.",
+    "Row 6 should be a purl on this face. Turn the work, and it will be a knit.",
+    "Turning the work left the hook behind. Put it in again from the front.",
+    "The lowest loose strand belongs to row 6. Pull it through.",
+    "Row 7 should be a purl on this face. Turn the work, and it will be a knit.",
+    "Turning the work left the hook behind. Put it in again from the front.",
+    "The lowest loose strand belongs to row 7. Pull it through.",
+  ]
+}
+
 test "in each later lesson the coach waits to be asked, and then leads to a tidy repair" {
   set_time_limit(120s)
   lesson = each(2..=8)

@@ -22,7 +22,7 @@ pub fn loop_center(swatch: Swatch, at: ColumnIndex) -> Point {
 }
 
 pub view Knitting(swatch: Swatch, spans: [Span]) {
-  live hooked = swatch.columns.find_where(column => column.hold == :hook)
+  live hooked = swatch.hooked_column()
 
   <fabric.Layers spans={spans} to={above_needle}/>
   <tools.Needle points_right={swatch.facing == :right}/>

@@ -65,7 +65,7 @@ fn is_finished(swatch: Swatch, at: ColumnIndex) -> Bool {
 fn column_to_mend(swatch: Swatch) -> ColumnIndex? {
   claim if result is some(at) { not is_finished(swatch, at) }
 
-  if swatch.columns.find_where(column => column.hold == :hook) is some(at) { return at }
+  if swatch.hooked_column() is some(at) { return at }
   if swatch.columns.find_where(column => column.hold == :nothing) is some(at) { return at }
   for at in 0..column_count {
     if not is_finished(swatch, at) { return at }

@@ -77,3 +77,18 @@ test "the coach mends a swatch whose every column is botched, undoing no more th
   expect verdict.passes(swatch)
   expect swatch.columns.sum(column => column.unraveled) == undone_before + unsound.sum()
 }
+
+test "where only the front is allowed, the coach reaches a pass from any start that's three moves on" {
+  set_time_limit(120s)
+  moves: List<Move> = [:hook(:front), :turn, :pull(5), :pull(6), :twist, :release, :pin, :needle]
+  mistake = Mistake { flaw: :dropped, column: middle, row: 4 }
+  var swatch = Swatch(Setup { pattern: :garter, mistakes: [mistake], is_front_only: true })
+  swatch.make(:hook(:front), middle)
+  for _ in 0..3 {
+    move = each(moves)
+    if swatch.refusal(move, middle) is none { swatch.make(move, middle) }
+  }
+
+  _ = follow(edit swatch)
+  expect verdict.passes(swatch)
+}

@@ -29,6 +29,10 @@ pub fn Kind.opposite(self) -> Kind {
   if self == :knit { :purl } else { :knit }
 }
 
+pub fn Side.other(self) -> Side {
+  if self == :front { :rear } else { :front }
+}
+
 pub fn Face.other(self) -> Face {
   if self == :right { :wrong } else { :right }
 }

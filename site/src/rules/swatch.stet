@@ -17,14 +17,20 @@ pub data Setup {
 pub type Move = hook(Side) | release | pull(Row) | twist | pin | needle | turn
 pub Move is Json
 
-pub type Refusal = already_there | front_only | at_cast_on | not_on_hook | strand_in_use
+pub type Refusal =
+  | already_there
+  | front_only
+  | hook_behind
+  | at_cast_on
+  | not_on_hook
+  | strand_in_use
 
 pub type Swatch {
   pub readonly pattern: Pattern,
   pub readonly columns: List<Column>,
   pub readonly facing: Face,
   pub readonly is_front_only: Bool,
-  // The hook stays in the learner's hand, so turning the work doesn't change this.
+  // This matters only while the hook is in a loop, where it turns with the work.
   pub readonly hook_side: Side = :front,
 }
   claim @columns.size == column_count
@@ -32,7 +38,6 @@ pub type Swatch {
   claim every a in 0..column_count {
     every b in 0..a { @columns[a].hold != :hook or @columns[b].hold != :hook }
   }
-  claim if @is_front_only { @hook_side == :front }
   // The cast-on can't be undone, so it must never be reversed.
   claim every at, column in @columns { column.stitches[0].kind == @pattern.column(at)[0].kind }
 
@@ -87,17 +92,22 @@ spec fn has_only(mistake: Mistake, chain: [Stitch], wanted: [Stitch]) -> Bool {
   }
 }
 
+pub fn Swatch.hooked_column(self) -> ColumnIndex? {
+  @columns.find_where(column => column.hold == :hook)
+}
+
 // Says why a move can't be made in a column, or gives none if it can. A move that's merely unwise
 // is allowed, since seeing what it does is the lesson.
 pub fn Swatch.refusal(self, move: Move, at: ColumnIndex) -> Refusal? {
   column = @columns[at]
   match move {
-    :hook(:rear) if @is_front_only => :front_only
     :hook(side) if column.hold == :hook and side == @hook_side => :already_there
+    :hook(:rear) if @is_front_only => :front_only
     :pin if column.hold == :pin => :already_there
     :needle if column.hold == :needle => :already_there
     :release if not column.can_unravel() => :at_cast_on
     :pull(_) | :twist if column.hold != :hook => :not_on_hook
+    :pull(_) if @is_front_only and @hook_side == :rear => :hook_behind
     :pull(strand) if column.has_used(strand) => :strand_in_use
     else => none
   }
@@ -108,10 +118,17 @@ pub fn Swatch.make(edit self, move: Move, at: ColumnIndex) {
   claim if fails { identical(self, old self) }
   claim @pattern == old @pattern and @is_front_only == old @is_front_only
 
-  // Any loose strand can be pulled through a loop that's on the hook, in any order.
+  // Any loose strand can be pulled through a loop that's on the hook, in any order, unless the hook
+  // is behind in a lesson that allows only the front.
   claim if move is :pull(strand) {
-    succeeds
-      == old (@columns[at].hold == :hook and @columns[at].stitches.all(it => it.strand != strand))
+    is_allowed = not @is_front_only or old @hook_side == :front
+    is_loose = old @columns[at].stitches.all(it => it.strand != strand)
+    succeeds == (old @columns[at].hold == :hook and is_loose and is_allowed)
+  }
+
+  // So in such a lesson, the only way to purl is to knit on the other face.
+  claim if succeeds and move is :pull(_) and @is_front_only {
+    @columns[at].live_loop().seen_from(@facing) == :knit
   }
 
   // No other move is refused unless it's impossible, or would change nothing.
@@ -174,7 +191,13 @@ pub fn Swatch.make(edit self, move: Move, at: ColumnIndex) {
     }
   }
 
-  claim @hook_side == if succeeds and move is :hook(side) { side } else { old @hook_side }
+  // A hook is on the side that it was put in from, until it turns with the work.
+  claim if succeeds and move is :hook(side) {
+    @hook_side == side
+  } else {
+    (@hook_side != old @hook_side) == (move == :turn and @columns.any(it => it.hold == :hook))
+  }
+
   claim (@facing != old @facing) == (move == :turn)
 
   // Until a hook is put in again, nothing changes which stitch it will make on the right side.
@@ -236,6 +259,7 @@ pub fn Swatch.make(edit self, move: Move, at: ColumnIndex) {
     :turn => {
       @tug()
       @facing = @facing.other()
+      if @hooked_column() is not none { @hook_side = @hook_side.other() }
     }
   }
 }

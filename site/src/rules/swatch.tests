@@ -1,3 +1,5 @@
+import ./stitch { Kind }
+
 fn two_dropped() -> Swatch {
   Swatch(Setup {
     pattern: :stockinette,
@@ -53,6 +55,15 @@ test "an exercise can keep the hook to the front" {
   swatch.make(:hook(:front), 0)
 }
 
+test "where only the front is allowed, a hook that has turned has to go in again before it pulls" {
+  mistake = Mistake { flaw: :dropped, column: 2, row: 4 }
+  var swatch = Swatch(Setup { pattern: :garter, mistakes: [mistake], is_front_only: true })
+  for move in [Move.hook(:front), :turn] { swatch.make(move, 2) }
+  expect swatch.make(:pull(5), 2) fails Refusal.hook_behind
+  for move in [Move.hook(:front), :pull(5)] { swatch.make(move, 2) }
+  expect swatch.columns[2].stitches == swatch.pattern.column(2)[..6] and swatch.columns[2].ran == 0
+}
+
 test "a twisted loop stays twisted, whatever it's moved to" {
   var swatch = two_dropped()
   swatch.make(:hook(:front), 2)
@@ -68,4 +79,13 @@ test "a loose loop runs in any column, even at an edge" {
   var swatch = Swatch(Setup { pattern: :rib, mistakes: [mistake] })
   for move in [Move.turn, :release, :hook(:front), :pull(9)] { swatch.make(move, other) }
   expect (heights(swatch)[at], swatch.columns[at].ran) == (3, 3)
+}
+
+test "a hook that stays in its loop makes the same stitch, however often the work is turned" {
+  (side, made) = each((Side.front, Kind.knit), (Side.rear, Kind.purl))
+  var swatch = two_dropped()
+  swatch.make(:hook(side), 2)
+  for _ in 0..each(0..4) { swatch.make(:turn, each(2, 6)) }
+  swatch.make(:pull(6), 2)
+  expect swatch.columns[2].live_loop().seen_from(:right) == made
 }

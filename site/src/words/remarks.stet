@@ -53,6 +53,7 @@ pub fn refused(refusal: Refusal) -> Remark { Remark { text: reason(refusal), ton
 table reason(refusal: Refusal) -> Str {
   :already_there => "The loop is already there."
   :front_only    => "In this lesson the hook goes in only from the front. Turn the work instead."
+  :hook_behind   => "The hook is behind, and this lesson pulls only from the front. Put it in again from the front."
   :at_cast_on    => "That’s the cast-on. The column can’t go any lower."
   :not_on_hook   => "Put the hook through this column’s live loop first."
   :strand_in_use => "That row’s strand isn’t loose. It’s already a stitch in this column."
@@ -86,7 +87,13 @@ fn outcome(move: Move, at: ColumnIndex, before: Swatch, after: Swatch) -> Text {
     :pin => "The loop in column {at + 1} is pinned, and can’t run."
     :needle => "Column {at + 1} is back on the needle."
     :turn => "The {near.label} faces you. Knits now look like purls, and purls like knits."
+      + turned_hook(after)
   }
+}
+
+fn turned_hook(swatch: Swatch) -> Text {
+  if swatch.hooked_column() is none { return "" }
+  " The hook turned with the work, and is now in from the {swatch.hook_side.name}."
 }
 
 fn order_caution(move: Move, at: ColumnIndex, after: Swatch) -> Text? {
@@ -111,7 +118,7 @@ fn run_caution(before: Swatch, after: Swatch) -> Text? {
 }
 
 fn let_go_caution(at: ColumnIndex, before: Swatch, after: Swatch) -> Text? {
-  hooked = try before.columns.find_where(column => column.hold == :hook)
+  hooked = try before.hooked_column()
   if hooked == at or after.columns[hooked].hold == :hook { return none }
   "That left the loop in column {hooked + 1} loose."
 }

@@ -10,3 +10,16 @@ test "a run is announced in whichever column it happens" {
   expect remark.text.ends_with("Nothing was holding column {at + 1}, which ran down a row!")
   expect remark.tone == :caution
 }
+
+test "a turn says where the hook is now, if it's in any column's loop" {
+  (move, ending) = each(
+    (Move.pin, "and purls like knits."),
+    (Move.hook(:front), "is now in from the rear."),
+    (Move.hook(:rear), "is now in from the front."),
+  )
+  var before = Swatch(Setup { pattern: :rib, mistakes: [] })
+  before.make(move, 3)
+  var after = copy before
+  after.make(:turn, 0)
+  expect after_move(:turn, 0, before, after).text.ends_with(ending)
+}
