@@ -124,10 +124,19 @@ test "saved steps that can't be read or can't be made leave the swatch as it was
     (`[{"make":[{"pull":7},4]}]`, true),
   )
   tab = open_blank_tab()
-  tab.store(:session, "knitting-rescue-repairs", `{"repairs":{"lesson 1":` + steps + "}}")
+  tab.store(:session, storage_key, `{"repairs":{"lesson 1":` + steps + "}}")
   tab.visit("/")
   tab.click("Column 5")
   expect loose_rows(tab) == "7 8 9 10" and tab.is_enabled("Undo") == is_readable
+}
+
+// These steps left a purl on the right side in row 6. Made today, they would leave no stitch there.
+test "a repair that was saved before the hook turned with the work is dropped" {
+  steps = `[{"make":[{"hook":"front"},3]},{"make":["turn",3]},{"make":[{"pull":5},3]}]`
+  tab = open_blank_tab()
+  tab.store(:session, "knitting-rescue-repairs", `{"repairs":{"lesson 5":` + steps + "}}")
+  tab.visit("/?lesson=5")
+  expect tab.is_disabled("Undo") and tab.is_disabled("Start over")
 }
 
 test "in a browser that can't store it, the repair goes on without complaint" {
