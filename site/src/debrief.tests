@@ -76,3 +76,18 @@ test "the repair's chart has a bar for each strand, a cross for a twist, and a r
   expect tab.count(css(".faulty.column-3.dye-7")) == 1 and tab.count(css(".faulty .purl")) == 0
   expect summary(tab) == ["Not mended yet", "82 of 90", "8 of 9", "0 (8 needed)"]
 }
+
+test "the findings begin with the loop that can run, and go up each column from its lowest fault" {
+  tab = open_tab("/?lesson=8")
+  click_each(tab, ["Column 8", "Hook from the front"])
+  pull(tab, [6, 5, 8])
+  tab.click("Check my repair")
+  expect tab.texts(css(".findings b")) == [
+    "Unsecured loop in column 8",
+    "Reversed stitch in column 3, row 7",
+    "Twisted stitch in column 5, row 6",
+    "Strands out of order in column 8, rows 5 and 6",
+    "Skipped strand in column 8, row 7",
+    "Loose strands in column 8, rows 9 and 10",
+  ]
+}
