@@ -1,7 +1,7 @@
 import ../rules/coach
 import ../rules/helpers { botched, worked }
 import ../rules/pattern { Pattern }
-import ../rules/stitch { Face }
+import ../rules/stitch { Face, row_count }
 import ../rules/swatch { Move, Setup }
 
 fn titles(swatch: Swatch) -> List<Text> { of(swatch).map(finding => finding.title) }
@@ -78,5 +78,39 @@ test "each column's faults, loop and waste are all reported" (
 
     // The swatch began with no mistake, and each of its columns was released.
     expect own.has("Unnecessary unraveling in column {at + 1}")
+  }
+}
+
+// Each fault's opening words and its column, in the order that does no harm. Any work makes a loose
+// loop run, and mending a row undoes all that's above it.
+fn harmless_order(swatch: Swatch) -> List<(Text, Text)> {
+  var order = List<(Text, Text)>()
+  for at, column in swatch.columns {
+    if column.hold is :hook | :nothing { order.push(("Unsecured loop", "in column {at + 1}")) }
+  }
+
+  for at in 0..column_count {
+    for row in 0..row_count {
+      for (fault, opening) in openings {
+        entry: (Text, Text) = (opening, "in column {at + 1}")
+        if verdict.fault_at(swatch, at, row) == fault and not order.has(entry) { order.push(entry) }
+      }
+    }
+  }
+
+  order
+}
+
+test "every loop is secured before any work, and no row is mended before a fault below it" (
+  pattern: Pattern,
+  facing: Face,
+  seed: Int,
+) {
+  swatch = botched(pattern, facing, seed)
+  found = of(swatch)
+  order = harmless_order(swatch)
+  expect found.count(it => it.is_fault) == order.size
+  for place, (opening, column) in order {
+    expect found[place].title.starts_with(opening) and found[place].title.contains(column)
   }
 }
