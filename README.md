@@ -48,6 +48,8 @@ These are the page's choices.
 - A reversed stitch has to come out, but a twisted one can be turned on the hook. Undoing more than
   that, letting a loop run further, or redoing your own stitches is unnecessary unraveling. It's
   reported, and doesn't fail the repair.
+- The debrief lists unsecured loops first, by column. Then come each column's faults, by their lowest
+  row, and last the notes that aren't faults.
 - Undo reaches back to the first move, and takes back Start over too.
 - After a reload, or on coming back to an exercise in the same tab, its repair is as you left it, with
   no column chosen. A new tab starts afresh. If the browser won't store the repair, the page says
@@ -129,6 +131,8 @@ The proofs are about calls that return. That the page never panics is only teste
   stitch of generated botched swatches, in each pattern and on both faces.
 - That the debrief rings each fault on the swatch, and gives it a dark square and its symbol on the
   chart. All five kinds are compared with answers worked out by hand, at both edges and on both faces.
+- That the findings are in order. They're compared with a plain walk up each column of generated
+  botched swatches.
 - That the page shows what the rules say. Six careless repairs are made on the page and on a plain
   swatch, and the yarn, read-out, rings, charts, figures and findings are compared.
 - That the rings, the chart's symbols and the swatch's numbers stand out in light, dark and

@@ -8,29 +8,36 @@ import ./lists { numbered }
 // A finding that isn't a fault is worth knowing, but doesn't stop the repair from passing.
 pub data Finding { title: Text, detail: Text, is_fault: Bool }
 
-// The faults come first.
+// These can be followed in order. Any work makes a loose loop run, so the unsecured loops come
+// first.
 pub fn of(swatch: Swatch) -> List<Finding> {
-  var found = List<Finding>()
+  var unsecured = List<Finding>(), faults = List<Finding>(), notes = List<Finding>()
   for at in 0..column_count {
-    found += about_stitches(swatch, at)
-    if about_loop(swatch, at) is some(finding) { found.push(finding) }
-    if about_unraveling(swatch, at) is some(finding) { found.push(finding) }
+    if about_loop(swatch, at) is some(finding) {
+      if finding.is_fault { unsecured.push(finding) } else { notes.push(finding) }
+    }
+
+    faults += about_stitches(swatch, at)
+    if about_unraveling(swatch, at) is some(finding) { notes.push(finding) }
   }
 
-  found.sorted_by(finding => not finding.is_fault)
+  unsecured + faults + notes
 }
 
+// Mending a row undoes all that's above it, so the lowest fault comes first.
 fn about_stitches(swatch: Swatch, at: ColumnIndex) -> List<Finding> {
-  Fault.all.filter_map(fault => {
-    rows = verdict.rows_with(swatch, at, fault)
-    if rows.is_empty() { return none }
-    (one, several) = names_of(fault)
-    some(Finding {
-      title: "{if rows.size == 1 { one } else { several }} in column {at + 1}, {numbered("row", rows)}",
-      detail: remedy(fault),
-      is_fault: true,
+  Fault.all
+    .map(fault => (fault, verdict.rows_with(swatch, at, fault)))
+    .filter(((_, rows)) => not rows.is_empty())
+    .sorted_by(((_, rows)) => rows[0])
+    .map(((fault, rows)) => {
+      (one, several) = names_of(fault)
+      Finding {
+        title: "{if rows.size == 1 { one } else { several }} in column {at + 1}, {numbered("row", rows)}",
+        detail: remedy(fault),
+        is_fault: true,
+      }
     })
-  })
 }
 
 table names_of(fault: Fault) -> (Str, Str) {

@@ -11,12 +11,12 @@ test "each kind of fault is named with its rows" {
     :hook(:front), :twist, :pull(4), :pull(3), :pull(6), :hook(:rear), :pull(7),
   ])
   expect titles(swatch) == [
-    "Loose strands in column 5, rows 9 and 10",
-    "Skipped strand in column 5, row 6",
-    "Strands out of order in column 5, rows 4 and 5",
-    "Reversed stitch in column 5, row 8",
-    "Twisted stitch in column 5, row 3",
     "Unsecured loop in column 5",
+    "Twisted stitch in column 5, row 3",
+    "Strands out of order in column 5, rows 4 and 5",
+    "Skipped strand in column 5, row 6",
+    "Reversed stitch in column 5, row 8",
+    "Loose strands in column 5, rows 9 and 10",
   ]
 }
 
