@@ -91,3 +91,16 @@ test "the findings begin with the loop that can run, and go up each column from 
     "Loose strands in column 8, rows 9 and 10",
   ]
 }
+
+test "a pinned loop is sent to the needle only once its column is mended" {
+  tab = open_tab("/")
+  click_each(tab, ["Column 5", "Pin the loop", "Check my repair"])
+  expect tab.texts(css(".findings li:not(.fault) > *"))
+    == ["Pinned loop in column 5", "It’s safe there until the column is mended."]
+  click_each(tab, ["Keep working", "Hook from the front"])
+  pull(tab, [7, 8, 9, 10])
+  click_each(tab, ["Pin the loop", "Check my repair"])
+  expect summary(tab)[0] == "Mended, without a stitch wasted"
+  expect tab.texts(css(".findings li > *"))
+    == ["Pinned loop in column 5", "It’s safe there. Move it to the needle before you knit on."]
+}
