@@ -56,7 +56,15 @@ table remedy(fault: Fault) -> Str {
   :twisted      => "Release until that row is the live loop, and twist it open on the hook."
 }
 
+const onto_the_needle = "It’s safe there. Move it to the needle before you knit on."
+
 fn about_loop(swatch: Swatch, at: ColumnIndex) -> Finding? {
+  // The needle would skip any strand that's loose, so it's advised just for a pinned, mended
+  // column.
+  spec is_mended = swatch.columns[at].stitches == swatch.pattern.column(at)
+  claim (result is some(finding) and finding.detail == onto_the_needle)
+    == (swatch.columns[at].hold == :pin and is_mended)
+
   title = "Unsecured loop in column {at + 1}"
   match swatch.columns[at].hold {
     :needle => none
@@ -68,7 +76,7 @@ fn about_loop(swatch: Swatch, at: ColumnIndex) -> Finding? {
     }
     :pin => Finding {
       title: "Pinned loop in column {at + 1}",
-      detail: "It’s safe there. Move it to the needle before you knit on.",
+      detail: onto_the_needle,
       is_fault: false,
     }
   }
