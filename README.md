@@ -41,8 +41,8 @@ These are the page's choices.
   Choosing the other side puts it in again, and no loop runs.
 - Lesson 5 allows only the front. After a turn, a pull is refused until the hook is in from the front
   again. A twist is allowed from either side.
-- A loop is secure on the needle or on a pin, and not on the hook. A finished column that's still pinned
-  gets a reminder.
+- A loop is secure on the needle or on a pin, and not on the hook. The debrief sends a pinned loop to the
+  needle once its column matches the pattern, and until then says that it's safe where it is.
 - A loop that nothing holds runs down a row whenever you turn the work, or release or pull in another
   column. Nothing goes below row 1, the cast-on.
 - A reversed stitch has to come out, but a twisted one can be turned on the hook. Undoing more than
@@ -80,7 +80,7 @@ These hold for every swatch and every series of moves.
   any loose strand can be pulled once the loop is on the hook, from a side that the lesson allows. A
   refused move changes nothing.
 
-**The verdict** (rules/verdict.stet and unraveling.stet)
+**The verdict** (rules/verdict.stet, unraveling.stet and words/findings.stet)
 
 - A repair passes exactly when each column equals the pattern's and each loop is on the needle or a
   pin. A column is judged to have no faulty row exactly when it equals the pattern's.
@@ -88,6 +88,7 @@ These hold for every swatch and every series of moves.
   the repair doesn't pass. Each faulty row is given the right kind of fault.
 - Every stitch that comes undone is counted once, and any beyond those "needed" count as unnecessary.
   No repair can pass by undoing fewer than were needed.
+- The note on a loop sends it to the needle exactly when it's pinned and its column equals the pattern's.
 
 **The picture and the read-out** (picture/shape.stet and words/readout.stet)
 

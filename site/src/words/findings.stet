@@ -76,7 +76,11 @@ fn about_loop(swatch: Swatch, at: ColumnIndex) -> Finding? {
     }
     :pin => Finding {
       title: "Pinned loop in column {at + 1}",
-      detail: onto_the_needle,
+      detail: if swatch.columns[at].stitches == swatch.pattern.column(at) {
+        onto_the_needle
+      } else {
+        "It’s safe there until the column is mended."
+      },
       is_fault: false,
     }
   }
