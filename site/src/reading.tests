@@ -24,3 +24,11 @@ test "strands that were used out of order aren't read out as sound stitches" {
   pull(tab, [7, 9, 8, 10])
   expect tab.texts(css(".found"))[..4] == ["knit", "out of order", "out of order", "knit"]
 }
+
+test "a strand that has been passed over is read out as skipped, and those above it as loose" {
+  tab = open_tab("/?lesson=8")
+  click_each(tab, ["Column 8", "Hook from the front"])
+  pull(tab, [6, 5, 8])
+  expect tab.texts(css(".found"))[..6]
+    == ["loose strand", "loose strand", "knit", "skipped strand", "out of order", "out of order"]
+}
