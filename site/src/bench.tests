@@ -75,6 +75,7 @@ fn expect_read_out(tab: BrowserTab, model: Swatch, at: ColumnIndex) {
       "{if made.is_twisted { "twisted " } else { "" }}{made.seen_from(model.facing).name}"
   }
 
+  for row in verdict.rows_with(model, at, :skipped) { rows[row] = "skipped strand" }
   for row in verdict.rows_with(model, at, :out_of_order) { rows[row] = "out of order" }
   expect tab.texts(css(".found")) == rows.reversed()
 }

@@ -18,3 +18,12 @@ pub proof fn every_fault_is_read_out(swatch: Swatch, at: ColumnIndex, row: Row, 
   claim (of_row(swatch.columns[at], row, facing) == wanted.name)
     == (verdict.fault_at(swatch, at, row) is none)
 }
+
+// A strand that isn't a stitch in its place is called just what the debrief calls it.
+pub proof fn strands_are_named_as_judged(swatch: Swatch, at: ColumnIndex, row: Row, facing: Face) {
+  spec words = of_row(swatch.columns[at], row, facing)
+  spec fault = verdict.fault_at(swatch, at, row)
+  claim (words == "skipped strand") == (fault == :skipped)
+  claim (words == "loose strand") == (fault == :unworked)
+  claim (words == "out of order") == (fault == :out_of_order)
+}
