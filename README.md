@@ -95,8 +95,9 @@ These hold for every swatch and every series of moves.
 - On either face, a row is given the shape of the pattern's stitch exactly when it has no fault. A
   stitch's shape has its kind and its twist, and is strained exactly when it's out of order. The proof
   stops at that description. The height of each loop, and turning shapes into yarn, are only tested.
-- On either face, a row is read out as the pattern's stitch exactly when it has no fault. Which words
-  a faulty row gets is only tested.
+- On either face, a row is read out as the pattern's stitch exactly when it has no fault. It's read out
+  as a skipped strand, a loose strand or out of order exactly when the verdict says so. The words for
+  a twisted or reversed stitch are only tested.
 
 **Undo and ticks** (course/attempt.stet and app.stet)
 

@@ -5,7 +5,10 @@ import ../rules/swatch { Swatch }
 import ../rules/verdict
 
 pub fn of_row(column: Column, row: Row, facing: Face) -> Text {
-  place = column.stitches.find_where(it => it.strand == row) else return "loose strand"
+  place = column.stitches.find_where(it => it.strand == row) else {
+    return if verdict.is_skipped(column, row) { "skipped strand" } else { "loose strand" }
+  }
+
   if verdict.is_out_of_order(column.stitches, place) { return "out of order" }
   stitch = column.stitches[place]
   kind = stitch.seen_from(facing)
