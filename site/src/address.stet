@@ -5,11 +5,20 @@ import ./course/practice { ColumnNumber, OwnMistake, RowsDown }
 import ./rules/column { Flaw }
 import ./rules/pattern { Pattern }
 
+const parameters: List<Text> = ["lesson", "mystery", "pattern", "stitch", "column", "down"]
+
 pub live own_mistake = read_own_mistake()
 live mystery_seed = number_called("mystery")
+live linked_lesson = read_lesson()
 
-// An address that can't be understood opens the first lesson.
-live lesson_number: lessons.Number = lessons.Number.of(number_called("lesson") else 1) else 1
+// The address was meant to open an exercise, but none can be read from it.
+pub live is_damaged = parameters.any(name => router.query(name) is not none)
+  and @own_mistake is none
+  and @mystery_seed is none
+  and @linked_lesson is none
+
+// A bare or damaged address opens the first lesson.
+live lesson_number: lessons.Number = @linked_lesson else 1
 
 pub live lesson: lessons.Number? = if @own_mistake is none and @mystery_seed is none {
   @lesson_number
@@ -33,6 +42,8 @@ pub live exercise_name: Text = if @own_mistake is some(it) {
 } else {
   "lesson {@lesson_number}"
 }
+
+fn read_lesson() -> lessons.Number? { lessons.Number.of(try number_called("lesson")) }
 
 fn read_own_mistake() -> OwnMistake? {
   OwnMistake {

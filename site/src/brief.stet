@@ -7,6 +7,9 @@ import ./course/lessons
 
 pub view Brief() {
   <section class="brief">
+    if address.is_damaged {
+      <p class="alert warning" role="alert">"That link couldn’t be read, so here’s lesson 1."</p>
+    }
     <h2>{address.exercise.title}</h2>
     if address.lesson is some(number) {
       <small>"Lesson {number} of {lessons.count}"</small>
