@@ -45,3 +45,15 @@ test "a link that's damaged opens the first lesson" {
   tab = open_tab(garter_link.replace("down=1", each("down=9", "")))
   expect tab.is_visible("Lesson 1 of 8")
 }
+
+const edge_warning =
+  "A real edge comes undone in loops of two rows, and is mended differently. Here "
+    + "it ladders like any other column, so this repair won’t carry over."
+
+test "a rehearsal at either edge warns that a real edge is different" {
+  (column, is_edge) = each((1, true), (9, true), (2, false), (8, false))
+  tab = open_tab("/?pattern=stockinette&stitch=dropped&column={column}&down=4")
+  expect tab.is_visible(edge_warning) == is_edge
+  tab.click("Column {column}")
+  expect loose_rows(tab) == "7 8 9 10"
+}
