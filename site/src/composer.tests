@@ -57,3 +57,23 @@ test "a rehearsal at either edge warns that a real edge is different" {
   tab.click("Column {column}")
   expect loose_rows(tab) == "7 8 9 10"
 }
+
+test "for any kind of mistake, the form and then the rehearsal warn in just the edge columns" {
+  set_time_limit(120s)
+  tab = open_tab("/")
+  tab.click("Your own mistake")
+  tab.type("The stitch is", each(Flaw.all).name)
+  for column in 1..=9 {
+    tab.type("Stitches from the right", "{column}")
+    expect tab.has_text(css(".composer"), edge_warning) == (column is 1 | 9)
+  }
+
+  // The warning is still there in the debrief, which has the tip about real yarn.
+  click_each(tab, ["Rehearse it", "Check my repair"])
+  expect tab.is_visible(edge_warning) and not tab.has_text(css(".brief"), "on the real thing")
+  tab.click("Your own mistake")
+  tab.type("Stitches from the right", "8")
+  expect not tab.has_text(css(".composer"), edge_warning)
+  tab.click("Rehearse it")
+  expect not tab.is_visible(edge_warning) and tab.has_text(css(".brief"), "on the real thing")
+}
