@@ -55,6 +55,9 @@ These are the page's choices.
   no column chosen. A new tab starts afresh. If the browser won't store the repair, the page says
   nothing, and a reload loses it.
 - Dragging the live loop down releases each loop that the pointer passes, and nothing for a skipped row.
+- Columns 1 and 9 ladder like the rest. So for a mistake there, the form and the rehearsal warn that a
+  real edge comes undone in loops of two rows, and is mended differently. A mystery gives no such
+  warning, which would give away where its mistake is.
 - An address that has `lesson`, `mystery`, `pattern`, `stitch`, `column` or `down`, but from which no
   exercise can be read, opens lesson 1 and says so. The notice stays until a link or button opens an
   exercise. If one can be read, it opens with no notice. Other parameters are ignored.
@@ -142,7 +145,7 @@ The proofs are about calls that return. That the page never panics is only teste
   swatch, and the yarn, read-out, rings, charts, figures and findings are compared.
 - That the rings, the chart's symbols and the swatch's numbers stand out in light, dark and
   high-contrast colors. test/marks_stand_out.py measures their pixels in one debrief.
-- The commentary, hints, buttons, keys, dragging, links (also damaged ones), saved ticks and repairs
+- The commentary, hints, warnings, buttons, keys, dragging, links (also damaged ones), saved ticks and repairs
   (also from two tabs at once) and the fit on a phone.
 
 The yarn's colors and the tips about real yarn are neither proved nor tested.

@@ -17,6 +17,7 @@ pub view Brief() {
       <button class="small" on.click={copy_link()}>"Copy a link to this"</button>
     }
     <p>{address.exercise.brief}</p>
+    if address.exercise.warning is some(warning) { <p class="alert warning">{warning}</p> }
   </section>
 }
 

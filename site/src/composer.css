@@ -2,7 +2,7 @@
 h2 { font-size: 1.5rem }
 form { display: grid; grid-template-columns: 3fr 2fr; gap: 1rem 1.25rem; align-items: center; max-width: none }
 .preview { width: 100%; border-radius: var(--radius); background: #20243a }
-footer { grid-column: 1 / -1 }
+.alert, footer { grid-column: 1 / -1 }
 .surprise { margin-right: auto }
 
 @media (max-width: 36rem) {

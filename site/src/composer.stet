@@ -15,7 +15,8 @@ const usual = OwnMistake { pattern: :stockinette, flaw: :dropped, column: 5, row
 
 pub view Composer(on.close) {
   var draft = address.own_mistake else usual
-  live preview = Swatch(practice.own(@draft).setup)
+  live rehearsal = practice.own(@draft)
+  live preview = Swatch(@rehearsal.setup)
 
   fn begin() {
     // The address wouldn't change for the exercise that's already open.
@@ -40,6 +41,9 @@ pub view Composer(on.close) {
         <Knitting swatch={@preview} spans={yarn.lay_out(@preview)}/>
       </svg>
       <Fields draft={edit @draft}/>
+      if @rehearsal.warning is some(warning) {
+        <p class="alert warning" role="alert">{warning}</p>
+      }
       <footer>
         <button type="button" class="surprise" on.click={surprise()}>"Surprise me"</button>
         <button type="button" on.click={on.close()}>"Cancel"</button>

@@ -12,14 +12,20 @@ pub type RowsDown = Int where 1 <= it <= row_count - 2
 // A mistake as a knitter would describe it, counting down from the row on the needle.
 pub data OwnMistake { pattern: Pattern, flaw: Flaw, column: ColumnNumber, rows_down: RowsDown }
 
+const edge_warning = "A real edge comes undone in loops of two rows, and is mended differently. Here "
+  + "it ladders like any other column, so this repair won’t carry over."
+
 pub fn own(described: OwnMistake) -> Exercise {
   OwnMistake { pattern, flaw, column, rows_down } = described
   mistake = Mistake { flaw, column: column - 1, row: row_count - 1 - rows_down }
+  is_edge = column == 1 or column == column_count
   Exercise {
     title: "A rehearsal",
     brief: "{pattern.label}, with a {flaw.name} stitch {rows_down.with_noun("row", "rows")} below the needle. "
-      + "Try the repair here, where nothing can be spoiled, and then on the real thing.",
+      + "Try the repair here, where nothing can be spoiled"
+      + if is_edge { "." } else { ", and then on the real thing." },
     tip: "Use a hook a little thinner than your needles. An uneven column usually settles with blocking.",
+    warning: if is_edge { edge_warning } else { none },
     setup: Setup { pattern, mistakes: [mistake] },
   }
 }
