@@ -36,10 +36,10 @@ test "in the garter lesson the coach has the hook put in again after each turn" 
   expect follow(tab)[..7] == [
     "Catch the loop with the hook, from the front.",
     "Row 6 should be a purl on this face. Turn the work, and it will be a knit.",
-    "Turning the work left the hook behind. Put it in again from the front.",
+    "Turning the work took the hook to the rear. Put it in again from the front.",
     "The lowest loose strand belongs to row 6. Pull it through.",
     "Row 7 should be a purl on this face. Turn the work, and it will be a knit.",
-    "Turning the work left the hook behind. Put it in again from the front.",
+    "Turning the work took the hook to the rear. Put it in again from the front.",
     "The lowest loose strand belongs to row 7. Pull it through.",
   ]
 }

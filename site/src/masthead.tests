@@ -32,7 +32,7 @@ test "the garter lesson has the learner turn the work and put the hook in again,
   expect commentary(tab).ends_with("Turn the work instead.")
   click_each(tab, ["Hook from the front", "Turn the work", "Pull row 6"])
   expect loose_rows(tab) == "6 7 8 9 10"
-  expect commentary(tab).ends_with("Put it in again from the front.")
+  expect commentary(tab).ends_with("Put the hook in again from the front.")
   expect tab.name_of(css(".toolbox [aria-pressed=true]")) == "Hook from the rear"
   click_each(tab, ["Hook from the front", "Pull row 6"])
   expect commentary(tab) == "Row 6 is a knit on the wrong side, and so a purl on the right side."

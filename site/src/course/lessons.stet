@@ -50,7 +50,7 @@ const all: List<Exercise> = [
     title: "Turning for garter",
     brief: "A garter column goes knit, purl, knit, purl. This time the hook enters only from the "
       + "front, so make each purl by turning the work and knitting it on the other face. Turning "
-      + "leaves the hook behind, so put it in again from the front before you pull.",
+      + "takes the hook to the rear, so put it in again from the front before you pull.",
     tip: "Many knitters find it easier to turn the work for each purl than to reach round behind it.",
     setup: Setup {
       pattern: :garter,

@@ -12,8 +12,9 @@ pub type RowsDown = Int where 1 <= it <= row_count - 2
 // A mistake as a knitter would describe it, counting down from the row on the needle.
 pub data OwnMistake { pattern: Pattern, flaw: Flaw, column: ColumnNumber, rows_down: RowsDown }
 
-const edge_warning = "A real edge comes undone in loops of two rows, and is mended differently. Here "
-  + "it ladders like any other column, so this repair won’t carry over."
+const edge_warning =
+  "A real edge comes undone in loops of two rows, and is mended differently. Here "
+    + "it ladders like any other column, so this repair won’t carry over."
 
 pub fn own(described: OwnMistake) -> Exercise {
   OwnMistake { pattern, flaw, column, rows_down } = described

@@ -27,7 +27,7 @@ pub fn what_to_do(swatch: Swatch, advice: Advice) -> Text {
     :hook(_) if column.live_loop().is_twisted => "This loop is twisted. Put the hook through it."
     :twist => "The loop’s legs are crossed. Twist it to open them."
     :hook(_) if swatch.is_front_only and column.hold == :hook =>
-      "Turning the work left the hook behind. Put it in again from the front."
+      "Turning the work took the hook to the rear. Put it in again from the front."
     :hook(_) if swatch.is_front_only => "Catch the loop with the hook, from the front."
     :hook(side) => "{next_stitch(swatch, advice.at)}, so hook the loop from the {side.name}."
     :turn => "{next_stitch(swatch, advice.at)}. Turn the work, and it will be a knit."

@@ -53,7 +53,7 @@ pub fn refused(refusal: Refusal) -> Remark { Remark { text: reason(refusal), ton
 table reason(refusal: Refusal) -> Str {
   :already_there => "The loop is already there."
   :front_only    => "In this lesson the hook goes in only from the front. Turn the work instead."
-  :hook_behind   => "The hook is behind, and this lesson pulls only from the front. Put it in again from the front."
+  :hook_behind   => "This lesson doesn’t allow a pull from the rear. Put the hook in again from the front."
   :at_cast_on    => "That’s the cast-on. The column can’t go any lower."
   :not_on_hook   => "Put the hook through this column’s live loop first."
   :strand_in_use => "That row’s strand isn’t loose. It’s already a stitch in this column."
