@@ -1,4 +1,4 @@
-import test_tabs { BrowserTab, css, open_tab }
+import test_tabs { BrowserTab, css, open_blank_tab, open_tab }
 import ./steps { click_each, pull, release }
 
 with test_tabs
@@ -62,4 +62,23 @@ test "two tabs each tick their own lesson, and a later failure takes neither tic
   click_each(second, ["Start over", "Check my repair"])
   second.reload()
   expect ticked(first) == ["1", "2"] and ticked(second) == ["1", "2"]
+}
+
+test "saving a long repair neither takes a tick away nor gives one" {
+  tab = open_tab("/")
+  tab.click("Column 5")
+  hook_up_and_check(tab, [7, 8, 9, 10])
+  tab.click("Lesson 6: Two runaways")
+  for _ in 0..12 { tab.click("Turn the work") }
+  tab.reload()
+  expect ticked(tab) == ["1"]
+}
+
+test "the ticks that an earlier version of the page saved are kept" {
+  tab = open_blank_tab()
+  tab.store(:local, "knitting-rescue", `{"passed":[5,2]}`)
+  tab.visit("/?lesson=5")
+  tab.click("Turn the work")
+  tab.reload()
+  expect ticked(tab) == ["2", "5"]
 }

@@ -145,3 +145,20 @@ test "in a browser that can't store it, the repair goes on without complaint" {
   click_each(tab, ["Column 7", "Release a row", "Release a row", "Release a row", "Undo"])
   expect loose_rows(tab) == "9 10" and tab.texts(role(:alert)).join("") == ""
 }
+
+test "a repair that couldn't be stored is still there after a visit to another exercise" {
+  tab = open_tab("/?lesson=2")
+  click_each(tab, ["Column 7", "Release a row"])
+  tab.set_storage_full(true)
+  click_each(tab, ["Release a row", "Lesson 3: Crossed legs"])
+  tab.back()
+  tab.click("Column 7")
+  expect loose_rows(tab) == "9 10"
+
+  // Once there's room again, it's the stored one that counts.
+  tab.set_storage_full(false)
+  click_each(tab, ["Release a row", "Lesson 3: Crossed legs"])
+  tab.back()
+  tab.click("Column 7")
+  expect loose_rows(tab) == "8 9 10"
+}
