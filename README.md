@@ -53,7 +53,8 @@ These are the page's choices.
 - Undo reaches back to the first move, and takes back Start over too.
 - After a reload, or on coming back to an exercise in the same tab, its repair is as you left it, with
   no column chosen. A new tab starts afresh. If the browser won't store the repair, the page says
-  nothing, and a reload loses it.
+  nothing, and a reload loses what wasn't stored.
+- A repair that was saved when the moves had other effects is dropped. Ticks are kept.
 - Dragging the live loop down releases each loop that the pointer passes, and nothing for a skipped row.
 - Columns 1 and 9 ladder like the rest. So for a mistake there, the form and the rehearsal warn that a
   real edge comes undone in loops of two rows, and is mended differently. A mystery gives no such
@@ -105,7 +106,7 @@ These hold for every swatch and every series of moves.
   as a skipped strand, a loose strand or out of order exactly when the verdict says so. The words for
   a twisted or reversed stitch are only tested.
 
-**Undo and ticks** (course/attempt.stet and app.stet)
+**Undo and ticks** (course/attempt.stet, workbag.stet and app.stet)
 
 - An attempt makes each move in the chosen column, by the rules above. Choosing a column, checking and
   going back to work leave the swatch and its Undo history alone.
@@ -116,9 +117,10 @@ These hold for every swatch and every series of moves.
   again under the right exercise, are only tested.
 - A check awards the attempt's lesson exactly when the repair passes. No handler records a pass that a
   check hasn't just awarded, and nothing is stored except by recording a pass or saving a repair.
-  That each button calls the right method, that an award is then saved and shown, and that saving a
-  repair leaves the ticks alone, are only tested. These proofs about handlers rely on Stet's
-  experimental model of a page.
+  Saving a repair writes only that exercise's key in the tab's own storage, so it can't give a tick
+  or take one away. That each button calls the right method, and that recording a pass adds just its
+  own tick and shows it, are only tested. These proofs about handlers rely on Stet's experimental model
+  of a page.
 
 **The coach** (rules/coach.stet)
 

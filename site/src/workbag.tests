@@ -124,7 +124,7 @@ test "saved steps that can't be read or can't be made leave the swatch as it was
     (`[{"make":[{"pull":7},4]}]`, true),
   )
   tab = open_blank_tab()
-  tab.store(:session, storage_key, `{"repairs":{"lesson 1":` + steps + "}}")
+  tab.store(:session, key_of("lesson 1"), `{"steps":` + steps + "}")
   tab.visit("/")
   tab.click("Column 5")
   expect loose_rows(tab) == "7 8 9 10" and tab.is_enabled("Undo") == is_readable
