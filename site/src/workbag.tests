@@ -1,5 +1,5 @@
 import test_tabs { BrowserTab, css, open_blank_tab, open_tab, role }
-import ./steps { click_each, commentary, loose_rows, pull }
+import ./steps { click_each, commentary, loose_rows, pull, release }
 
 with test_tabs
 
@@ -10,6 +10,42 @@ test "a repair is still there after a reload" {
   tab.reload()
   tab.click("Column 5")
   expect loose_rows(tab) == "9 10"
+}
+
+test "a last twist is still there after a reload" {
+  tab = open_tab("/?lesson=3")
+  tab.click("Column 3")
+  release(tab, 4)
+  click_each(tab, ["Hook from the front", "Twist"])
+  tab.reload()
+  tab.click("Column 3")
+  expect tab.texts(css(".found"))[4] == "knit"
+}
+
+const last_steps: List<Text> = [
+  "Release a row", "Turn the work", "Hook from the rear", "Twist", "Pull row 10", "Pin the loop",
+  "Onto the needle", "Undo", "Start over",
+]
+
+// The swatch as it's read out, and what holds its loop.
+fn column_2(tab: BrowserTab) -> List<Text> {
+  tab.click("Column 2")
+  tab.texts(css(".facing, .found, .toolbox [aria-pressed=true]"))
+}
+
+// A later step would save this one too, and so hide a step that doesn't save.
+test "whichever kind of step comes last, a reload keeps it" {
+  set_time_limit(120s)
+  label = each(last_steps)
+  (reloaded, left_open) = (open_tab("/?lesson=2"), open_tab("/?lesson=2"))
+  start: List<Text> = ["Column 2", "Release a row", "Hook from the front"]
+  click_each(reloaded, start + [label])
+  reloaded.reload()
+  click_each(left_open, start)
+  earlier = column_2(left_open)
+  left_open.click(label)
+  latest = column_2(left_open)
+  expect column_2(reloaded) == latest and latest != earlier
 }
 
 type Detour = reload | other_lesson | mystery | rehearsal | other_tab
