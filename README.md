@@ -106,15 +106,16 @@ These hold for every swatch and every series of moves.
   as a skipped strand, a loose strand or out of order exactly when the verdict says so. The words for
   a twisted or reversed stitch are only tested.
 
-**Undo and ticks** (course/attempt.stet, workbag.stet and app.stet)
+**Undo, saving and ticks** (course/attempt.stet, bench.stet, workbag.stet and app.stet)
 
 - An attempt makes each move in the chosen column, by the rules above. Choosing a column, checking and
   going back to work leave the swatch and its Undo history alone.
 - The swatch is always what the attempt's steps make of a fresh one. Undo takes off just the last
   step, however many there are, so it brings back the whole swatch as it was before that move or
   Start over, counts included.
-- An attempt that's picked up from its steps has the same swatch. Saving the steps, and finding them
-  again under the right exercise, are only tested.
+- Every move, Undo and Start over, in whichever handler, is followed by a write to the tab's storage.
+  An attempt that's picked up from its steps has the same swatch. That the write holds the latest
+  steps, and that they're found again under the right exercise, are only tested.
 - A check awards the attempt's lesson exactly when the repair passes. No handler records a pass that a
   check hasn't just awarded, and nothing is stored except by recording a pass or saving a repair.
   Saving a repair writes only that exercise's key in the tab's own storage, so it can't give a tick

@@ -21,7 +21,13 @@ claim before progress.record_pass(lesson) {
   any Attempt.check returned earned { earned == lesson }
 }
 
+// The ticks change in no other way, since `keep` claims to write only its own key.
 claim never uses Storage.set except [progress.record_pass, workbag.keep]
+
+// The steps change only in these three, each of which claims that it then saves them.
+claim never uses Attempt.make except [bench.make]
+claim never uses Attempt.take_back except [bench.take_back]
+claim never uses Attempt.start_over except [bench.start_over]
 
 // No handler throws the learner's work away by putting a new attempt in its place.
 claim never uses Attempt.new except [bench.open_exercise]

@@ -30,6 +30,8 @@ fn open_exercise() -> Attempt {
 fn save() { workbag.keep(address.exercise_name, @current.steps) }
 
 pub fn start_over() {
+  claim after Attempt.start_over returned _ { workbag.keep called }
+
   @remark = if @is_as_found { remarks.opening } else { remarks.started_over }
   @current.start_over()
   save()
@@ -45,6 +47,8 @@ pub fn can_release() -> Bool {
 }
 
 pub fn make(move: Move) {
+  claim after Attempt.make returned _ { workbag.keep called }
+
   before = @piece
   @current.make(move) catch problem {
     @remark = match problem {
@@ -60,6 +64,8 @@ pub fn make(move: Move) {
 }
 
 pub fn take_back() {
+  claim after Attempt.take_back returned true { workbag.keep called }
+
   if @current.take_back() { @remark = Remark { text: "You took back your last move." } }
   save()
 }

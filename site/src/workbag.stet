@@ -20,6 +20,8 @@ pub fn steps_of(exercise: Str) -> List<Step> {
 }
 
 pub fn keep(exercise: Str, steps: [Step]) {
+  claim Storage.set called
+
   // This writes only its own key in the tab's storage, so it can't touch the ticks.
   claim before Storage.set(area, key, _) { area == :session and key == key_of(exercise) }
   claim never uses Storage except [Storage.set]
