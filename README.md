@@ -136,7 +136,8 @@ The proofs are about calls that return. That the page never panics is only teste
 
 - That the number "needed" is enough, and that the coach reaches a pass from any mess. The tests try
   each kind of mistake in each row of one column of each pattern, generated swatches and moves, and
-  swatches whose every column is botched.
+  swatches whose every column is botched. Where only the front is allowed, they also try botched
+  columns, and series of three moves.
 - That the five patterns are the ones that their names say, and each lesson's mistakes.
 - That the yarn shows each purl, twist, skipped strand and change of order. The tests measure every
   stitch of generated botched swatches, in each pattern and on both faces.

@@ -1,5 +1,6 @@
+import random
 import ./column { Flaw }
-import ./helpers { botched, middle, worked }
+import ./helpers { botched, careless_repair, middle, worked }
 import ./pattern { Pattern }
 import ./stitch { Face }
 import ./swatch { Mistake, Setup }
@@ -89,6 +90,31 @@ test "where only the front is allowed, the coach reaches a pass from any start t
     if swatch.refusal(move, middle) is none { swatch.make(move, middle) }
   }
 
+  _ = follow(edit swatch)
+  expect verdict.passes(swatch)
+}
+
+test "where only the front is allowed, the coach gets out of a long mess in several columns" (
+  pattern: Pattern,
+  seed: Int,
+) {
+  var swatch = Swatch(Setup { pattern, mistakes: [], is_front_only: true }), rng = random.new(seed)
+  for at in rng.sample(List.filled_by(column_count, at => at), 3) {
+    for careless in careless_repair(swatch, at, edit rng) {
+      // A purl is made by turning the work.
+      moves: List<Move> = if careless == :hook(:rear) {
+        [:hook(:front), :turn, :hook(:front)]
+      } else {
+        [careless]
+      }
+
+      for move in moves {
+        if swatch.refusal(move, at) is none { swatch.make(move, at) }
+      }
+    }
+  }
+
+  if rng.below(2) == 0 { swatch.make(:turn, 0) }
   _ = follow(edit swatch)
   expect verdict.passes(swatch)
 }
