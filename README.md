@@ -95,7 +95,8 @@ These hold for every swatch and every series of moves.
   the repair doesn't pass. Each faulty row is given the right kind of fault.
 - Every stitch that comes undone is counted once, and any beyond those "needed" count as unnecessary.
   No repair can pass by undoing fewer than were needed.
-- The note on a loop sends it to the needle exactly when it's pinned and its column equals the pattern's.
+- The note "Move it to the needle" is chosen exactly when a loop is pinned and its column equals the
+  pattern's. That the debrief shows it, and the other note's words, are only tested.
 
 **The picture and the read-out** (picture/shape.stet and words/readout.stet)
 
@@ -113,9 +114,10 @@ These hold for every swatch and every series of moves.
 - The swatch is always what the attempt's steps make of a fresh one. Undo takes off just the last
   step, however many there are, so it brings back the whole swatch as it was before that move or
   Start over, counts included.
-- Every move, Undo and Start over, in whichever handler, is followed by a write to the tab's storage.
-  An attempt that's picked up from its steps has the same swatch. That the write holds the latest
-  steps, and that they're found again under the right exercise, are only tested.
+- Every move, Undo and Start over, in whichever handler, is followed by a write to the tab's storage,
+  which the browser may refuse. An attempt that's picked up from its steps has the same swatch. That
+  the write holds the latest steps, and that they're found again under the right exercise, are only
+  tested.
 - A check awards the attempt's lesson exactly when the repair passes. No handler records a pass that a
   check hasn't just awarded, and nothing is stored except by recording a pass or saving a repair.
   Saving a repair writes only that exercise's key in the tab's own storage, so it can't give a tick
@@ -149,8 +151,8 @@ The proofs are about calls that return. That the page never panics is only teste
   swatch, and the yarn, read-out, rings, charts, figures and findings are compared.
 - That the rings, the chart's symbols and the swatch's numbers stand out in light, dark and
   high-contrast colors. test/marks_stand_out.py measures their pixels in one debrief.
-- The commentary, hints, warnings, buttons, keys, dragging, links (also damaged ones), saved ticks and repairs
-  (also from two tabs at once) and the fit on a phone.
+- The commentary, hints, warnings, buttons, keys, dragging, links (also damaged ones), saved ticks and
+  repairs (also from two tabs at once) and the fit on a phone.
 
 The yarn's colors and the tips about real yarn are neither proved nor tested.
 
@@ -168,3 +170,4 @@ The page uses Stet's look, icons, dialog, toasts, tooltips and shortcuts. It lea
 since that keeps whole swatches and the saved steps already serve; extra/data_table, since a knitting
 chart is a picture with nothing to sort; widgets/tabs, since lessons are links and the arrow keys
 choose columns; and extra/zoomable, since the swatch always fits, and dragging on it unravels.
+Repairs aren't kept in a storage.slot, as the ticks are, since the prover can't see where a slot writes.
