@@ -24,6 +24,10 @@ no server. These commands need Node 22.15 or later.
 - Each loose strand belongs to one row, and using it out of order leaves a visible fault.
 - A knit stitch on one face is always a purl on the other.
 - The repair passes only when every stitch matches and no loop is unsecured.
+- Following a rehearsal's steps exactly, on the swatch as described, always passes, with no move
+  refused, no loop running and no stitch wasted.
+- A rehearsal's link opens exactly the knitting that was described.
+- Every link that the page has ever given out opens the same swatch as it did, mysteries included.
 
 SPEC.md leaves the rest open. The owner has settled these.
 
@@ -32,6 +36,24 @@ SPEC.md leaves the rest open. The owner has settled these.
 - Taking a twisted stitch right out is waste, since it can be turned on the hook.
 - What Undo takes back isn't waste.
 - A repair lasts until its tab closes, even once it has passed.
+- Your own knitting is a chart, the side that faces you, and at least one mistake, at most one to a
+  column. With two in a column, the form says so and won't begin. A rehearsal earns no tick.
+- The chart always shows the right side. Pressing a square swaps knit and purl, and pressing a number
+  swaps its row or column. A chart that equals a named pattern has that name, and any other is "Your
+  chart". Editing it keeps the mistakes.
+- "Stitches from the right" counts as you hold the work, so on the wrong side stitch 3 is column 7.
+  Changing the side turns the knitting over, and mistakes keep their columns.
+- A rehearsal's link that's cut short anywhere after its first "=" gets the damaged-link notice.
+- The same knitting has the same saved repair, however it was entered, and different knitting never
+  shares one.
+- **Steps for my needles** are for the knitting as described, whatever you've done since, and only a
+  rehearsal has them. They never turn the work, count stitches from your right, and call knit and purl
+  as you see them. They pin every dropped loop, and then mend each stitch from your right to your left.
+  The hook goes in from the side that the first strand needs, and again only when the side changes.
+  Copied or printed, they give the side facing and any edge warning.
+- The read-out shows what each row should be on the face in view. On a phone of 390 by 800, that fits
+  on one screen with the swatch and the hook and pull buttons.
+- An unsecured loop's finding says to pin it, and a skipped strand's button calls it skipped.
 
 These are the page's choices.
 
@@ -59,9 +81,12 @@ These are the page's choices.
 - Columns 1 and 9 ladder like the rest. So for a mistake there, the form and the rehearsal warn that a
   real edge comes undone in loops of two rows, and is mended differently. A mystery gives no such
   warning, which would give away where its mistake is.
-- An address that has `lesson`, `mystery`, `pattern`, `stitch`, `column` or `down`, but from which no
-  exercise can be read, opens lesson 1 and says so. The notice stays until a link or button opens an
-  exercise. If one can be read, it opens with no notice. Other parameters are ignored.
+- An address that has `lesson`, `mystery`, `knitting`, `pattern`, `stitch`, `column` or `down`, but from
+  which no exercise can be read, opens lesson 1 and says so. The notice stays until a link or button
+  opens an exercise. If one can be read, it opens with no notice. Other parameters are ignored.
+- The side that faces you is part of the knitting, so each side has its own saved repair. The same
+  moves would make other stitches from the other side.
+- Mysteries use only the first five patterns, and not 1×1 or 2×2 rib, so that their links still hold.
 - A lesson is ticked when you check a repair of it that passes, and then stays ticked.
 
 ## What's proved
