@@ -1,3 +1,5 @@
+import codec
+import sha256
 import ../rules/swatch { Swatch }
 
 test "a mystery swatch has as many faulty columns as its brief says" (seed: Int) {
@@ -7,4 +9,24 @@ test "a mystery swatch has as many faulty columns as its brief says" (seed: Int)
     .filled_by(column_count, at => at)
     .count(at => piece.columns[at].stitches != piece.pattern.column(at))
   expect 1 <= faulty <= 3 and exercise.brief.contains("it has {faulty} mistake")
+}
+
+// A mystery in words, with its rows and columns numbered as the page does.
+fn described(seed: Int) -> Text {
+  setup = mystery(seed).setup
+  mistakes = setup.mistakes.map(it => "{it.flaw.name} {it.column + 1}/{it.row + 1}")
+  "{setup.pattern.label}, {setup.facing.label}: {mistakes.join(", ")}"
+}
+
+// Links to mysteries have been posted, so none of these answers may ever change.
+test described {
+  9  => "Gansey diamond, wrong side: dropped 3/7"
+  12 => "Garter stitch, right side: reversed 8/8"
+}
+
+test "mysteries from the whole range of links are as they were when those were given out" {
+  var all = ""
+  for seed in 0..1_000_000 by 499 { all.add("{described(seed)}\n") }
+  expect codec.hex(sha256.sha256(all))
+    == "2dc08c51632422e03afe038990db22973547d2b5d093394a93ff89803f0781d5"
 }
