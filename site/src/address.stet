@@ -3,7 +3,7 @@ import router
 import ./course/lessons
 import ./course/practice { ColumnNumber, OwnMistake, RowsDown }
 import ./rules/column { Flaw }
-import ./rules/pattern { Pattern }
+import ./rules/pattern { first_five }
 
 const parameters: List<Text> = ["lesson", "mystery", "pattern", "stitch", "column", "down"]
 
@@ -47,7 +47,7 @@ fn read_lesson() -> lessons.Number? { lessons.Number.of(try number_called("lesso
 
 fn read_own_mistake() -> OwnMistake? {
   OwnMistake {
-    pattern: try Pattern.from_name(try router.query("pattern")),
+    pattern: try first_five.first_where(it => it.name == router.query("pattern")),
     flaw: try Flaw.from_name(try router.query("stitch")),
     column: try ColumnNumber.of(try number_called("column")),
     rows_down: try RowsDown.of(try number_called("down")),

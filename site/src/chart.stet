@@ -8,7 +8,7 @@ import ./rules/verdict { Fault }
 const cell = 18
 
 pub view PatternChart(pattern: Pattern, outlined: ColumnIndex? = none) {
-  <Grid class="pattern-chart" aria-label="Chart of the pattern, {pattern.label}">
+  <Grid class="pattern-chart" aria-label="Chart of the pattern, {pattern.label()}">
     for at in 0..column_count {
       for row, stitch in pattern.column(at) key row {
         <Square at={at} row={row}>

@@ -7,7 +7,7 @@ import ./picture/knitting { Knitting }
 import ./picture/layout
 import ./picture/yarn
 import ./rules/column { Flaw }
-import ./rules/pattern { Pattern }
+import ./rules/pattern { first_five }
 import ./rules/stitch { column_count, row_count }
 import ./rules/swatch { Swatch }
 
@@ -58,7 +58,7 @@ view Fields(edit draft: OwnMistake) {
     <label>
       "Pattern"
       <select value={edit @draft.pattern}>
-        for choice in Pattern.all { <option value={choice.name}>{choice.label}</option> }
+        for choice in first_five { <option value={choice.name}>{choice.label}</option> }
       </select>
     </label>
     <label>

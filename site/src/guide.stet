@@ -6,6 +6,7 @@ import ./picture/fabric
 import ./picture/layout
 import ./picture/yarn { Span }
 import ./rules/column { Flaw }
+import ./rules/pattern { Pattern }
 import ./rules/stitch { Row }
 import ./rules/swatch { Mistake, Setup, Swatch }
 
@@ -67,7 +68,7 @@ fn close_up(flaw: Flaw?, pulled: [Row] = []) -> List<Span> {
     mistakes.push(Mistake { flaw: made, column: middle_column, row })
   }
 
-  var sample = Swatch(Setup { pattern: :stockinette, mistakes })
+  var sample = Swatch(Setup { pattern: Pattern(:stockinette), mistakes })
   hook_up(edit sample, pulled) catch _ { panic("a specimen's strands should be loose") }
   yarn.lay_out(sample)
     .filter(span => (span.column - middle_column).abs() <= 2 and (span.row - middle_row).abs() <= 2)

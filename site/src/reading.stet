@@ -7,7 +7,7 @@ import ./words/readout
 pub view Reading() {
   <section class="reading">
     <div>
-      <h3>{bench.piece.pattern.label} <small>"Right side. A dot is a purl."</small></h3>
+      <h3>{bench.piece.pattern.label()} <small>"Right side. A dot is a purl."</small></h3>
       <PatternChart pattern={bench.piece.pattern} outlined={bench.selected}/>
     </div>
     if bench.selected is some(at) {

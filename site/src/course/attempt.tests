@@ -1,3 +1,5 @@
+import ../rules/pattern { Pattern }
+
 type Press = choose(ColumnIndex) | make(Move) | start_over | take_back | check | keep_working
 
 test "Undo goes back through every swatch that the moves led to" (
@@ -33,7 +35,7 @@ test "Undo goes back through every swatch that the moves led to" (
 }
 
 test "Undo reaches back to the start, even after a thousand moves" {
-  var attempt = Attempt(Setup { pattern: :rib, mistakes: [] }, none)
+  var attempt = Attempt(Setup { pattern: Pattern(:rib), mistakes: [] }, none)
   for _ in 0..1001 { attempt.make(:turn) }
   var taken_back = 0
   while attempt.take_back() { taken_back += 1 }

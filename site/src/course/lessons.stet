@@ -1,6 +1,7 @@
 // The lessons, each of which adds one idea to those before it.
 import ../rules/swatch { Mistake, Setup }
 import ./exercise { Exercise }
+import ../rules/pattern { Pattern }
 
 pub const count = 8
 
@@ -15,7 +16,7 @@ const all: List<Exercise> = [
       + "through from the lowest up, and put it back on the needle.",
     tip: "Stretch the ladder gently sideways before each pull. The lowest strand likes to hide.",
     setup: Setup {
-      pattern: :stockinette,
+      pattern: Pattern(:stockinette),
       mistakes: [Mistake { flaw: :dropped, column: 4, row: 5 }],
     },
   },
@@ -25,7 +26,7 @@ const all: List<Exercise> = [
       + "column until the bump comes out, and no further. Then hook it back up.",
     tip: "A purl’s bump is the head of the loop below it, so in stripes it has the lower row’s color.",
     setup: Setup {
-      pattern: :stockinette,
+      pattern: Pattern(:stockinette),
       mistakes: [Mistake { flaw: :reversed, column: 6, row: 6 }],
     },
   },
@@ -35,7 +36,7 @@ const all: List<Exercise> = [
       + "twist it open on the hook, and climb back up.",
     tip: "On the needle, an untwisted loop usually sits with its right leg in front.",
     setup: Setup {
-      pattern: :stockinette,
+      pattern: Pattern(:stockinette),
       mistakes: [Mistake { flaw: :twisted, column: 2, row: 5 }],
     },
   },
@@ -44,7 +45,10 @@ const all: List<Exercise> = [
     brief: "A knit has crept into a column of purls. A hook that enters from the front always makes "
       + "a knit on the face you see, so to purl, go in from the rear.",
     tip: "For a purl, lay the strand in front of the loop, and draw it away from you.",
-    setup: Setup { pattern: :rib, mistakes: [Mistake { flaw: :reversed, column: 7, row: 6 }] },
+    setup: Setup {
+      pattern: Pattern(:rib),
+      mistakes: [Mistake { flaw: :reversed, column: 7, row: 6 }],
+    },
   },
   Exercise {
     title: "Turning for garter",
@@ -53,7 +57,7 @@ const all: List<Exercise> = [
       + "takes the hook to the rear, so put it in again from the front before you pull.",
     tip: "Many knitters find it easier to turn the work for each purl than to reach round behind it.",
     setup: Setup {
-      pattern: :garter,
+      pattern: Pattern(:garter),
       mistakes: [Mistake { flaw: :dropped, column: 3, row: 4 }],
       is_front_only: true,
     },
@@ -64,7 +68,7 @@ const all: List<Exercise> = [
       + "down another row, so pin one before you mend the other.",
     tip: "Keep a few locking markers in your bag. A pinned loop will wait as long as you like.",
     setup: Setup {
-      pattern: :rib,
+      pattern: Pattern(:rib),
       mistakes: [
         Mistake { flaw: :dropped, column: 2, row: 4 },
         Mistake { flaw: :dropped, column: 7, row: 6 },
@@ -77,7 +81,7 @@ const all: List<Exercise> = [
       + "shows the right side, so its dots are your Vs, and its left is your right.",
     tip: "In seed stitch, look for three alike in a line. The middle one is the mistake.",
     setup: Setup {
-      pattern: :seed,
+      pattern: Pattern(:seed),
       mistakes: [Mistake { flaw: :reversed, column: 5, row: 5 }],
       facing: :wrong,
     },
@@ -88,7 +92,7 @@ const all: List<Exercise> = [
       + "follow the chart row by row as you rebuild each column.",
     tip: "Secure whatever is loose first. Then mend one column at a time, with the chart beside you.",
     setup: Setup {
-      pattern: :diamond,
+      pattern: Pattern(:diamond),
       mistakes: [
         Mistake { flaw: :dropped, column: 7, row: 3 },
         Mistake { flaw: :twisted, column: 4, row: 5 },

@@ -1,7 +1,7 @@
 // Exercises beyond the lessons: a copy of the learner's own mistake, or a surprise.
 import random
 import ../rules/column { Flaw }
-import ../rules/pattern { Pattern }
+import ../rules/pattern { Named, Pattern, first_five }
 import ../rules/stitch { Face, column_count, row_count }
 import ../rules/swatch { Mistake, Setup }
 import ./exercise { Exercise }
@@ -10,7 +10,7 @@ pub type ColumnNumber = Int where 1 <= it <= column_count
 pub type RowsDown = Int where 1 <= it <= row_count - 2
 
 // A mistake as a knitter would describe it, counting down from the row on the needle.
-pub data OwnMistake { pattern: Pattern, flaw: Flaw, column: ColumnNumber, rows_down: RowsDown }
+pub data OwnMistake { pattern: Named, flaw: Flaw, column: ColumnNumber, rows_down: RowsDown }
 
 const edge_warning =
   "A real edge comes undone in loops of two rows, and is mended differently. Here "
@@ -27,7 +27,7 @@ pub fn own(described: OwnMistake) -> Exercise {
       + if is_edge { "." } else { ", and then on the real thing." },
     tip: "Use a hook a little thinner than your needles. An uneven column usually settles with blocking.",
     warning: if is_edge { edge_warning } else { none },
-    setup: Setup { pattern, mistakes: [mistake] },
+    setup: Setup { pattern: Pattern(pattern), mistakes: [mistake] },
   }
 }
 
@@ -41,7 +41,7 @@ pub fn mystery(seed: Int) -> Exercise {
     mistakes.push(Mistake { flaw, column, row: rng.between(3, 7) })
   }
 
-  pattern = Pattern.all[rng.below(Pattern.all.size)]
+  pattern = Pattern(first_five[rng.below(first_five.size)])
   Exercise {
     title: "A mystery swatch",
     brief: "Someone in the group has handed you this, and all they know is that it has "

@@ -15,7 +15,7 @@ test "a mystery swatch has as many faulty columns as its brief says" (seed: Int)
 fn described(seed: Int) -> Text {
   setup = mystery(seed).setup
   mistakes = setup.mistakes.map(it => "{it.flaw.name} {it.column + 1}/{it.row + 1}")
-  "{setup.pattern.label}, {setup.facing.label}: {mistakes.join(", ")}"
+  "{setup.pattern.label()}, {setup.facing.label}: {mistakes.join(", ")}"
 }
 
 // Links to mysteries have been posted, so none of these answers may ever change.

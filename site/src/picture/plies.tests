@@ -1,4 +1,5 @@
 import ../rules/helpers { botched }
+import ../rules/pattern { Pattern }
 import ../rules/stitch { Face }
 import ./yarn
 
@@ -23,7 +24,7 @@ fn is_near_one(point: Point, others: [Point]) -> Bool {
 }
 
 test "the painted yarn goes through each point that was laid out, at about its depth" {
-  for span in yarn.lay_out(botched(:seed, each(Face.all), 1)) {
+  for span in yarn.lay_out(botched(Pattern(:seed), each(Face.all), 1)) {
     layers = List.filled_by(layer_count, layer => in_layer(span.points, layer))
     for i, point in span.points {
       // A ply is painted at the depth of its middle, which may be a layer away from the point's.

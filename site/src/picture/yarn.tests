@@ -1,5 +1,5 @@
 import ../rules/helpers { botched, middle, worked }
-import ../rules/pattern { Pattern }
+import ../rules/pattern { Named, Pattern }
 import ../rules/stitch { Stitch }
 import ../rules/swatch { Move, Setup }
 import ./plies
@@ -23,7 +23,7 @@ test "a purl pushes the head of the loop below it to the front, and turning the 
 }
 
 test "only a twisted stitch has crossed legs" {
-  swatch = worked(each(Pattern.all), :twisted, 5, [])
+  swatch = worked(each(Named.all), :twisted, 5, [])
   expect stitch.rows_where(row => points(swatch, row)[2].x > points(swatch, row)[10].x) == [5]
 }
 
@@ -89,7 +89,7 @@ fn expect_drawn(yarn: [Point], chain: [Stitch], place: Int, facing: Face) {
 }
 
 test "the yarn shows every stitch and strand of a botched swatch as it is" (seed: Int) {
-  swatch = botched(each(Pattern.all), each(Face.all), seed)
+  swatch = botched(Pattern(each(Named.all)), each(Face.all), seed)
   for span in lay_out(swatch) {
     if not 0 <= span.column < column_count { continue }
     column = swatch.columns[span.column]

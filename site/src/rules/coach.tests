@@ -1,7 +1,7 @@
 import random
 import ./column { Flaw }
 import ./helpers { botched, careless_repair, middle, worked }
-import ./pattern { Pattern }
+import ./pattern { Named, Pattern }
 import ./stitch { Face }
 import ./swatch { Mistake, Setup }
 import ./verdict
@@ -27,7 +27,7 @@ test "a twisted stitch is turned on the hook, and isn't undone" {
 test "the coach mends every single mistake without waste" {
   mistake = Mistake { flaw: each(Flaw.all), column: middle, row: each(1..9) }
   var swatch = Swatch(Setup {
-    pattern: each(Pattern.all),
+    pattern: Pattern(each(Named.all)),
     mistakes: [mistake],
     facing: each(Face.all),
     is_front_only: each(false, true),
@@ -83,7 +83,7 @@ test "where only the front is allowed, the coach reaches a pass from any start t
   set_time_limit(120s)
   moves: List<Move> = [:hook(:front), :turn, :pull(5), :pull(6), :twist, :release, :pin, :needle]
   mistake = Mistake { flaw: :dropped, column: middle, row: 4 }
-  var swatch = Swatch(Setup { pattern: :garter, mistakes: [mistake], is_front_only: true })
+  var swatch = Swatch(Setup { pattern: Pattern(:garter), mistakes: [mistake], is_front_only: true })
   swatch.make(:hook(:front), middle)
   for _ in 0..3 {
     move = each(moves)

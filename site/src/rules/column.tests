@@ -1,7 +1,7 @@
 import ./pattern { Pattern }
 
 fn dropped_at(row: MistakeRow) -> Column {
-  Column.with_mistake(Pattern.stockinette.column(0), :dropped, row)
+  Column.with_mistake(Pattern(:stockinette).column(0), :dropped, row)
 }
 
 test "a dropped loop hangs below a ladder, which has a strand for each row above it" {

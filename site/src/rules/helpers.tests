@@ -1,14 +1,15 @@
 import random
 import ./column { Flaw, MistakeRow }
-import ./pattern { Pattern }
+import ./pattern { Named, Pattern }
 import ./stitch { ColumnIndex, Face, Side, column_count }
 import ./swatch { Mistake, Move, Setup, Swatch }
 
 pub const middle = 4
 
 // A swatch with one mistake in its middle column, after some moves there.
-pub fn worked(pattern: Pattern, flaw: Flaw, row: MistakeRow, moves: [Move]) -> Swatch {
-  var swatch = Swatch(Setup { pattern, mistakes: [Mistake { flaw, column: middle, row }] })
+pub fn worked(named: Named, flaw: Flaw, row: MistakeRow, moves: [Move]) -> Swatch {
+  var swatch =
+    Swatch(Setup { pattern: Pattern(named), mistakes: [Mistake { flaw, column: middle, row }] })
   for move in moves { swatch.make(move, middle) }
   swatch
 }

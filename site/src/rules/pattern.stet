@@ -1,23 +1,48 @@
 // The stitch patterns that a swatch can be knitted in.
-import ./stitch { ColumnIndex, Row, Stitch, row_count }
+import ./stitch { ColumnIndex, Row, Stitch, column_count, row_count }
 
-pub table Pattern | label: Str {
-  stockinette     | "Stockinette"
-  garter          | "Garter stitch"
-  rib             | "2×1 rib"
-  seed            | "Seed stitch"
-  diamond         | "Gansey diamond"
+// Any chart of knits and purls, as the right side shows it. It's indexed by column, and then by
+// row.
+pub data Pattern { is_purl: [[Bool; row_count]; column_count] }
+
+pub table Named | label: Str {
+  stockinette   | "Stockinette"
+  garter        | "Garter stitch"
+  rib_1x1       | "1×1 rib"
+  rib           | "2×1 rib"
+  rib_2x2       | "2×2 rib"
+  seed          | "Seed stitch"
+  diamond       | "Gansey diamond"
 }
 
-fn Pattern.has_purl(self, column: ColumnIndex, row: Row) -> Bool {
+// Links that have been given out rely on just these, in this order.
+pub const first_five: List<Named> = [:stockinette, :garter, :rib, :seed, :diamond]
+
+fn Named.has_purl(self, column: ColumnIndex, row: Row) -> Bool {
   match self {
     :stockinette => false
     :garter => row % 2 == 1
+    :rib_1x1 => column % 2 == 1
     :rib => column % 3 == 1
+    :rib_2x2 => column % 4 >= 2
     :seed => (column + row) % 2 == 1
     :diamond => (column - 4).abs() + (row - 5).abs() == 3
   }
 }
+
+pub fn Pattern.new(named: Named) -> Pattern {
+  var is_purl = [[false; row_count]; column_count]
+  for column in 0..column_count {
+    for row in 0..row_count { is_purl[column][row] = named.has_purl(column, row) }
+  }
+
+  Pattern { is_purl }
+}
+
+// A chart has a name whenever it equals that pattern, however it came to.
+pub fn Pattern.named(self) -> Named? { Named.all.first_where(it => Pattern(it) == self) }
+
+pub fn Pattern.label(self) -> Str { @named()?.label else "Your chart" }
 
 // The stitches that the pattern asks for in one column, from the cast-on up.
 pub fn Pattern.column(self, column: ColumnIndex) -> List<Stitch> {
@@ -26,6 +51,6 @@ pub fn Pattern.column(self, column: ColumnIndex) -> List<Stitch> {
 
   List.filled_by(row_count, row => Stitch {
     strand: row,
-    kind: if @has_purl(column, row) { :purl } else { :knit },
+    kind: if @is_purl[column][row] { :purl } else { :knit },
   })
 }

@@ -2,7 +2,7 @@ import ./stitch { Kind }
 
 fn two_dropped() -> Swatch {
   Swatch(Setup {
-    pattern: :stockinette,
+    pattern: Pattern(:stockinette),
     mistakes: [
       Mistake { flaw: :dropped, column: 2, row: 5 },
       Mistake { flaw: :dropped, column: 6, row: 7 },
@@ -50,14 +50,14 @@ test "the cast-on can't be released" {
 }
 
 test "an exercise can keep the hook to the front" {
-  var swatch = Swatch(Setup { pattern: :garter, mistakes: [], is_front_only: true })
+  var swatch = Swatch(Setup { pattern: Pattern(:garter), mistakes: [], is_front_only: true })
   expect swatch.make(:hook(:rear), 0) fails Refusal.front_only
   swatch.make(:hook(:front), 0)
 }
 
 test "where only the front is allowed, a hook that has turned has to go in again before it pulls" {
   mistake = Mistake { flaw: :dropped, column: 2, row: 4 }
-  var swatch = Swatch(Setup { pattern: :garter, mistakes: [mistake], is_front_only: true })
+  var swatch = Swatch(Setup { pattern: Pattern(:garter), mistakes: [mistake], is_front_only: true })
   for move in [Move.hook(:front), :turn] { swatch.make(move, 2) }
   expect swatch.make(:pull(5), 2) fails Refusal.hook_behind
   for move in [Move.hook(:front), :pull(5)] { swatch.make(move, 2) }
@@ -76,7 +76,7 @@ test "a loose loop runs in any column, even at an edge" {
   at: ColumnIndex = each(0..column_count)
   other = (at + 1) % column_count
   mistake = Mistake { flaw: :dropped, column: at, row: 5 }
-  var swatch = Swatch(Setup { pattern: :rib, mistakes: [mistake] })
+  var swatch = Swatch(Setup { pattern: Pattern(:rib), mistakes: [mistake] })
   for move in [Move.turn, :release, :hook(:front), :pull(9)] { swatch.make(move, other) }
   expect (heights(swatch)[at], swatch.columns[at].ran) == (3, 3)
 }

@@ -1,4 +1,5 @@
 import ./helpers { botched, middle, worked }
+import ./pattern { Pattern }
 
 fn faults(swatch: Swatch) -> List<(Int, Fault)> {
   var found = List<(Int, Fault)>()
@@ -39,7 +40,7 @@ test "going back for a skipped strand crosses two rows" {
 }
 
 test "the botched swatches that other tests rely on have every fault in every column" {
-  swatches = List.filled_by(20, seed => botched(:seed, :wrong, seed))
+  swatches = List.filled_by(20, seed => botched(Pattern(:seed), :wrong, seed))
   for at in 0..column_count {
     for fault in Fault.all {
       expect swatches.any(it => not rows_with(it, at, fault).is_empty())
