@@ -22,8 +22,17 @@ test "the bare address has no notice, and other parameters are ignored" {
   expect_lesson(open_tab(link), number, false)
 }
 
+// 2×1 rib with the right side facing, and column 5 twisted 2 rows down.
+const rib_code = "0000vv0000000vvf000000vv0000"
+
 const own_parameters: List<Text> = [
-  "lesson=3", "mystery=7", "pattern=rib", "stitch=twisted", "column=5", "down=2",
+  "lesson=3",
+  "mystery=7",
+  "pattern=rib",
+  "stitch=twisted",
+  "column=5",
+  "down=2",
+  "knitting={rib_code}",
 ]
 
 test "each of the page's parameters gets the notice when it's damaged, in any way" {
@@ -38,7 +47,7 @@ test "each of the page's parameters gets the notice when it's damaged, in any wa
 }
 
 test "a rehearsal's link gets the notice if any one part of it is damaged or lost" {
-  parts = own_parameters[2..]
+  parts = own_parameters[2..6]
   part = each(parts)
   tab = open_tab("/?{parts.join("&").replace(part, each("{part}.", ""))}")
   expect_lesson(tab, 1, true)
@@ -69,4 +78,39 @@ test "the notice stays through the work, until a link or a button opens an exerc
   expect_lesson(tab, 1, true)
   click_each(tab, each(ways_out))
   expect not tab.is_visible(notice)
+}
+
+test "a rehearsal's link is copied by itself, whichever address opened it" {
+  tab = open_tab(
+    each(
+      "/?pattern=rib&stitch=twisted&column=5&down=2",
+      "/?from=group&lesson=3&knitting={rib_code}&to=me#top",
+    )
+  )
+  tab.click("Copy a link to this")
+  expect tab.copied() is some(copied) and copied.ends_with("/?knitting={rib_code}")
+}
+
+test "a rehearsal's link gets the notice wherever it's cut short" {
+  set_time_limit(120s)
+  tab = open_tab("/?knitting={rib_code.first_bytes(each(0..rib_code.size))}")
+  expect_lesson(tab, 1, true)
+}
+
+test "the first links still open the same swatches" {
+  (link, pattern, facing, fault) = each(
+    (
+      "/?pattern=rib&stitch=twisted&column=5&down=4",
+      "2×1 rib",
+      "right",
+      "Twisted stitch in column 5, row 6",
+    ),
+    ("/?mystery=12", "Garter stitch", "right", "Reversed stitch in column 8, row 8"),
+    ("/?mystery=9", "Gansey diamond", "wrong", "Loose strands in column 3, rows 8 to 10"),
+  )
+  tab = open_tab(link)
+  expect tab.name_of(css(".pattern-chart")) == "Chart of the pattern, {pattern}"
+  expect tab.texts(css(".facing b")) == ["the {facing} side"]
+  tab.click("Check my repair")
+  expect tab.texts(css(".findings b")).filter(it => not it.starts_with("Unsecured")) == [fault]
 }

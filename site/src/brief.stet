@@ -1,6 +1,5 @@
 // Says what the open exercise is about.
 import browser { window }
-import router
 import widgets/toasts
 import ./address
 import ./course/lessons
@@ -24,8 +23,8 @@ pub view Brief() {
 action copy_link() {
   skip if running
 
-  if await Clipboard.write("{window.origin}{router.url}") {
-    toasts.show("Copied. The link opens this swatch with its mistake unmended.", kind: :success)
+  if await Clipboard.write("{window.origin}{address.to_share()}") {
+    toasts.show("Copied. The link opens this swatch with nothing mended.", kind: :success)
   } else {
     toasts.show("This browser wouldn’t copy it. The address bar has the same link.", kind: :error)
   }

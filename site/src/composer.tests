@@ -13,7 +13,7 @@ test "a described mistake is set up, and its link opens the same swatch for some
   tab.type("Rows below the needle", "8")
   tab.type("Stitches from the right", "9")
   click_each(tab, ["Rehearse it", "Copy a link to this"])
-  link = "/?pattern=seed&stitch=twisted&column=9&down=8"
+  link = "/?knitting=0al0la0al0la0al0la0al0la0al9"
   expect tab.copied() is some(copied) and copied.starts_with("http") and copied.ends_with(link)
 
   friend = open_tab(link, browser: "friend")

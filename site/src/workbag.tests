@@ -198,3 +198,17 @@ test "a repair that couldn't be stored is still there after a visit to another e
   tab.click("Column 7")
   expect loose_rows(tab) == "8 9 10"
 }
+
+test "a repair that was saved under a rehearsal's first link is found by either link" {
+  tab = open_blank_tab()
+  tab.store(
+    :session,
+    "knitting-rescue-repairs-2/rib twisted 5 2",
+    `{"steps":[{"make":["release",4]}]}`,
+  )
+  tab.visit(
+    each("/?pattern=rib&stitch=twisted&column=5&down=2", "/?knitting=0000vv0000000vvf000000vv0000")
+  )
+  tab.click("Column 5")
+  expect loose_rows(tab) == "10"
+}

@@ -1,34 +1,40 @@
-// Exercises beyond the lessons: a copy of the learner's own mistake, or a surprise.
+// Exercises beyond the lessons: a copy of the learner's own knitting, or a surprise.
 import random
 import ../rules/column { Flaw }
-import ../rules/pattern { Named, Pattern, first_five }
-import ../rules/stitch { Face, column_count, row_count }
+import ../rules/pattern { Pattern, first_five }
+import ../rules/stitch { Face, column_count }
 import ../rules/swatch { Mistake, Setup }
 import ./exercise { Exercise }
-
-pub type ColumnNumber = Int where 1 <= it <= column_count
-pub type RowsDown = Int where 1 <= it <= row_count - 2
-
-// A mistake as a knitter would describe it, counting down from the row on the needle.
-pub data OwnMistake { pattern: Named, flaw: Flaw, column: ColumnNumber, rows_down: RowsDown }
+import ./own { OwnKnitting }
 
 const edge_warning =
   "A real edge comes undone in loops of two rows, and is mended differently. Here "
     + "it ladders like any other column, so this repair won’t carry over."
 
-pub fn own(described: OwnMistake) -> Exercise {
-  OwnMistake { pattern, flaw, column, rows_down } = described
-  mistake = Mistake { flaw, column: column - 1, row: row_count - 1 - rows_down }
-  is_edge = column == 1 or column == column_count
+pub fn warning_for(setup: Setup) -> Text? {
+  claim (result is not none) == any mistake in setup.mistakes { mistake.column is 0 | 8 }
+
+  is_edge = setup.mistakes.any(it => it.column == 0 or it.column == column_count - 1)
+  if is_edge { edge_warning } else { none }
+}
+
+pub fn rehearsal(knitting: OwnKnitting) -> Exercise {
+  setup = knitting.setup()
+  warning = warning_for(setup)
   Exercise {
     title: "A rehearsal",
-    brief: "{pattern.label}, with a {flaw.name} stitch {rows_down.with_noun("row", "rows")} below the needle. "
-      + "Try the repair here, where nothing can be spoiled"
-      + if is_edge { "." } else { ", and then on the real thing." },
+    brief: "{summary(setup)} Try the repair here, where nothing can be spoiled"
+      + if warning is none { ", and then on the real thing." } else { "." },
     tip: "Use a hook a little thinner than your needles. An uneven column usually settles with blocking.",
-    warning: if is_edge { edge_warning } else { none },
-    setup: Setup { pattern: Pattern(pattern), mistakes: [mistake] },
+    warning,
+    setup,
   }
+}
+
+pub fn summary(setup: Setup) -> Text {
+  [only] = setup.mistakes else return "{setup.pattern.label()}, with {setup.mistakes.size} mistakes."
+  depth = own.rows_down(only.row).with_noun("row", "rows")
+  "{setup.pattern.label()}, with a {only.flaw.name} stitch {depth} below the needle."
 }
 
 // The same seed always gives the same swatch, so that a link to it can be shared.

@@ -21,6 +21,19 @@ pub table Face | label: Str {
   wrong        | "wrong side"
 }
 
+// A knitter counts stitches from their own right, from 1, whichever side is facing them.
+pub type StitchNumber = Int where 1 <= it <= column_count
+
+pub fn column_of(stitch: StitchNumber, facing: Face) -> ColumnIndex {
+  if facing == :right { stitch - 1 } else { column_count - stitch }
+}
+
+pub fn number_of(at: ColumnIndex, facing: Face) -> StitchNumber {
+  claim column_of(result, facing) == at
+
+  if facing == :right { at + 1 } else { column_count - at }
+}
+
 // Where the hook enters a loop, from the point of view of whoever holds the work.
 pub type Side = front | rear
 pub Side is Json
