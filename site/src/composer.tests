@@ -1,5 +1,6 @@
-import test_tabs { css, open_tab }
-import ./steps { click_each, loose_rows }
+import test_tabs { css, open_tab, wait }
+import ./rules/column { Flaw }
+import ./steps { click_each, enter_mistakes, entered_mistakes, loose_rows, open_form }
 
 with test_tabs
 
@@ -76,4 +77,36 @@ test "for any kind of mistake, the form and then the rehearsal warn in just the 
   expect not tab.has_text(css(".composer"), edge_warning)
   tab.click("Rehearse it")
   expect not tab.is_visible(edge_warning) and tab.has_text(css(".brief"), "on the real thing")
+}
+
+test "on the wrong side, stitches count from my right, and changing the side keeps their columns" {
+  set_time_limit(120s)
+  tab = open_form()
+  tab.type("Pattern", "Garter stitch")
+  tab.type("Facing me", "The wrong side")
+  enter_mistakes(tab, [(3, "reversed", 3)])
+  click_each(tab, ["Rehearse it", "Column 7"])
+  expect tab.texts(css(".facing b")) == ["the wrong side"]
+  expect tab.texts(css(".reading li"))[3] == "Row 7 should be a purl: knit"
+
+  // The form has the side that was described, even though the work has been turned since.
+  click_each(tab, ["Turn the work", "Your own mistake"])
+  expect tab.value("Facing me") == "wrong" and entered_mistakes(tab) == [(3, "reversed", 3)]
+  tab.type("Facing me", "The right side")
+  expect tab.value("Pattern") == "garter" and entered_mistakes(tab) == [(7, "reversed", 3)]
+  click_each(tab, ["Rehearse it", "Check my repair"])
+  expect tab.texts(css(".facing b")) == ["the right side"]
+  expect tab.texts(css(".findings b")) == ["Reversed stitch in column 7, row 7"]
+  expect tab.count(css(".pattern-chart .purl")) == 45
+}
+
+test "the preview is the swatch that the rehearsal begins with" {
+  tab = open_form()
+  tab.type("Facing me", "The wrong side")
+  enter_mistakes(tab, [(3, "dropped", 4)])
+  loop_yarn = ".depth-3 .dye-6.column-7 .body"
+  previewed = tab.attribute(css(".preview {loop_yarn}"), "d")
+  tab.click("Rehearse it")
+  wait(1s)
+  expect previewed is not none and tab.attribute(css(".stage {loop_yarn}"), "d") == previewed
 }

@@ -1,5 +1,5 @@
 // What the page tests share. They number rows and columns as the page does, from 1.
-import test_tabs { BrowserTab, css, open_tab, wait }
+import test_tabs { BrowserTab, css, in_row, open_tab, wait }
 
 pub fn click_each(tab: BrowserTab, labels: [Str]) {
   for label in labels { tab.click(label) }
@@ -64,4 +64,33 @@ pub fn ringed_rows(tab: BrowserTab, x: Int) -> List<Int> {
   List
     .filled_by(10, i => i + 1)
     .filter(row => tab.is_visible(css(".fault-mark[cx='{x}'][cy='{557 - 46 * row}']")))
+}
+
+// A mistake as the form asks for it: its stitch from the right, its kind, and how many rows down.
+pub type Entry = (Int, Text, Int)
+
+// Puts these in place of the one mistake that the form begins with.
+pub fn enter_mistakes(tab: BrowserTab, entries: [Entry]) {
+  for place, (stitch, flaw, down) in entries {
+    if place > 0 { tab.click("Add a mistake") }
+    group = "Mistake {place + 1}"
+    tab.type(in_row(group, "The stitch is"), flaw)
+    tab.type(in_row(group, "Rows below the needle"), "{down}")
+    tab.type(in_row(group, "Stitches from the right"), "{stitch}")
+  }
+}
+
+pub fn entered_mistakes(tab: BrowserTab) -> List<Entry> {
+  List.filled_by(tab.count(css(".mistake")), place => {
+    group = "Mistake {place + 1}"
+    stitch = tab.value(in_row(group, "Stitches from the right")).to_int() else panic("a number")
+    down = tab.value(in_row(group, "Rows below the needle")).to_int() else panic("a number")
+    (stitch, tab.value(in_row(group, "The stitch is")), down)
+  })
+}
+
+pub fn open_form(address: Str = "/") -> BrowserTab {
+  tab = open_tab(address)
+  tab.click("Your own mistake")
+  tab
 }
