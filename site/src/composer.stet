@@ -2,6 +2,7 @@
 import widgets/dialog
 import ./address
 import ./bench
+import ./chart_editor { ChartEditor }
 import ./course/own
 import ./course/practice
 import ./mistake_list { MistakeList }
@@ -35,7 +36,10 @@ pub view Composer(on.close) {
   <dialog.Dialog class="composer" aria-label="Set up a swatch" on.close={on.close()}>
     <h2>"What happened to your knitting?"</h2>
     <form on.submit={begin()}>
-      <div class="stack"><PatternChoice pattern={edit @draft.pattern}/></div>
+      <div class="stack">
+        <PatternChoice pattern={edit @draft.pattern}/>
+        <ChartEditor pattern={edit @draft.pattern}/>
+      </div>
       <div class="stack">
         <SideChoice facing={edit @draft.facing}/>
         <svg
@@ -63,7 +67,7 @@ pub view Composer(on.close) {
 view PatternChoice(edit pattern: Pattern) {
   live named = @pattern.named()
 
-  <label>
+  <label class="pattern-choice">
     "Pattern"
     <select value={@named} on.change={if value is some(chosen) { @pattern = Pattern(chosen) }}>
       if @named is none { <option value="">{@pattern.label()}</option> }

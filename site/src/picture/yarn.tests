@@ -88,8 +88,11 @@ fn expect_drawn(yarn: [Point], chain: [Stitch], place: Int, facing: Face) {
   }
 }
 
-test "the yarn shows every stitch and strand of a botched swatch as it is" (seed: Int) {
-  swatch = botched(Pattern(each(Named.all)), each(Face.all), seed)
+test "the yarn shows every stitch and strand of a botched swatch as it is" (
+  seed: Int,
+  own: Pattern,
+) {
+  swatch = botched(each(Named.all.map(it => Pattern(it)) + [own]), each(Face.all), seed)
   for span in lay_out(swatch) {
     if not 0 <= span.column < column_count { continue }
     column = swatch.columns[span.column]

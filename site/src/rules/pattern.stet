@@ -44,6 +44,24 @@ pub fn Pattern.named(self) -> Named? { Named.all.first_where(it => Pattern(it) =
 
 pub fn Pattern.label(self) -> Str { @named()?.label else "Your chart" }
 
+pub type Squares = one(ColumnIndex, Row) | column(ColumnIndex) | row(Row)
+
+// Swaps knit and purl in those squares, and in no others.
+pub fn Pattern.swap(edit self, squares: Squares) {
+  claim every at: ColumnIndex {
+    every row: Row {
+      (@is_purl[at][row] != old @is_purl[at][row])
+        == (squares == :one(at, row) or squares == :column(at) or squares == :row(row))
+    }
+  }
+
+  match squares {
+    :one(at, row) => @is_purl[at][row] = not @is_purl[at][row]
+    :column(at) => for row in 0..row_count { @is_purl[at][row] = not @is_purl[at][row] }
+    :row(row) => for at in 0..column_count { @is_purl[at][row] = not @is_purl[at][row] }
+  }
+}
+
 // The stitches that the pattern asks for in one column, from the cast-on up.
 pub fn Pattern.column(self, column: ColumnIndex) -> List<Stitch> {
   claim result.size == row_count

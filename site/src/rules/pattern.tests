@@ -38,7 +38,6 @@ test "a chart has a pattern's name only while every square is the same" {
   named = each(Named.all)
   var pattern = Pattern(named)
   expect pattern.label() == named.label
-  (at, row) = (each(0, 8), each(0, 9))
-  pattern.is_purl[at][row] = not pattern.is_purl[at][row]
+  pattern.swap(:one(each(0, 8), each(0, 9)))
   expect pattern.label() == "Your chart"
 }
