@@ -1,0 +1,76 @@
+import ./column { Flaw }
+import ./pattern { Named, Pattern }
+import ./stitch { Face }
+import ./swatch { Swatch }
+import ./unraveling
+import ./verdict
+
+// Does what a knitter would, knowing only the directions and what's in front of them. A move that's
+// refused fails the test.
+fn knit_along(edit swatch: Swatch, direction: Direction) {
+  at = if swatch.facing == :right { direction.stitch - 1 } else { 9 - direction.stitch }
+  match direction.action {
+    :pin => swatch.make(:pin, at)
+    :release(rows) => for _ in 0..rows { swatch.make(:release, at) }
+    :hook(side) => swatch.make(:hook(side), at)
+    :twist => swatch.make(:twist, at)
+    :pull(number, count, kind) => {
+      loose = swatch.columns[at].loose_strands()
+      expect loose.size == count - number + 1
+      swatch.make(:pull(loose[0]), at)
+      expect swatch.columns[at].live_loop().seen_from(swatch.facing) == kind
+    }
+    :needle => swatch.make(:needle, at)
+  }
+}
+
+fn expect_mended(setup: Setup) {
+  var swatch = Swatch(setup)
+  for direction in of(setup) { knit_along(edit swatch, direction) }
+  expect verdict.passes(swatch) and unraveling.total_unnecessary(swatch) == 0
+  expect swatch.columns.all(it => it.ran == 0 and it.hold == :needle)
+}
+
+test "the directions mend any knitting, with no run and no waste" (setup: Setup) {
+  expect_mended(Setup { ..setup, is_front_only: false })
+}
+
+test "the directions mend nine mistakes of every kind and depth, on either side" {
+  (row, first_flaw) = (each(1..9), each(0..3))
+  mistakes = List.filled_by(column_count, column => Mistake {
+    flaw: Flaw.all[(first_flaw + column) % 3],
+    column,
+    row,
+  })
+
+  expect_mended(Setup { pattern: Pattern(each(Named.all)), mistakes, facing: each(Face.all) })
+}
+
+test "the dropped loops are pinned first, and then each stitch is mended from right to left" (
+  setup: Setup,
+) {
+  directions = of(setup)
+  pins = directions.filter(it => it.action == :pin).map(it => it.stitch)
+  rest = directions[pins.size..]
+  expect pins.size == Swatch(setup).columns.count(it => it.hold == :nothing)
+  expect pins == pins.sorted() and rest.all(it => it.action != :pin)
+  expect rest == rest.sorted_by(it => it.stitch)
+}
+
+test "each stitch's strands count from 1, and the hook goes in only for the next of them" (
+  setup: Setup,
+) {
+  for stitch in 1..=column_count {
+    actions =
+      of(setup).filter(it => it.stitch == stitch and it.action != :twist).map(it => it.action)
+    var pulled = 0
+    for place, action in actions {
+      if action is :hook(_) { expect actions[place + 1] is :pull(_, _, _) }
+      if action is :release(rows) { expect rows > 0 }
+      if action is :pull(number, _, _) {
+        pulled += 1
+        expect number == pulled
+      }
+    }
+  }
+}
