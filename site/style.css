@@ -34,3 +34,10 @@ html, body { background: light-dark(#f8f2e8, #14131a) }
 
 /* This rings whatever the coach is pointing at. */
 button.advised { outline: 3px solid #3d9bea; outline-offset: 1px }
+
+@media print {
+  html, body { background: #fff }
+
+  /* The steps for one's needles are printed without the rest of the page. */
+  body:has(.worksheet) :not(:has(.worksheet), .worksheet, .worksheet *) { display: none }
+}

@@ -3,6 +3,7 @@ import browser { window }
 import widgets/toasts
 import ./address
 import ./course/lessons
+import ./needles { StepsForNeedles }
 
 pub view Brief() {
   <section class="brief">
@@ -13,7 +14,10 @@ pub view Brief() {
     if address.lesson is some(number) {
       <small>"Lesson {number} of {lessons.count}"</small>
     } else {
-      <button class="small" on.click={copy_link()}>"Copy a link to this"</button>
+      <div class="offers">
+        if address.own_knitting is some(knitting) { <StepsForNeedles knitting={knitting}/> }
+        <button class="small" on.click={copy_link()}>"Copy a link to this"</button>
+      </div>
     }
     <p>{address.exercise.brief}</p>
     if address.exercise.warning is some(warning) { <p class="alert warning">{warning}</p> }

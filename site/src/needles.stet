@@ -1,0 +1,49 @@
+// The steps to take to one's needles. They're for the knitting as it was described, so this doesn't
+// look at the repair that's on the bench.
+import icons { Icon }
+import widgets/dialog
+import widgets/toasts
+import ./course/own { OwnKnitting }
+import ./words/worksheet
+
+pub view StepsForNeedles(knitting: OwnKnitting) {
+  var is_open = false
+
+  <button class="small" on.click={@is_open = true}>{worksheet.title}</button>
+  if @is_open { <Sheet knitting={knitting} on.close={@is_open = false}/> }
+}
+
+view Sheet(knitting: OwnKnitting, on.close) {
+  live sheet = worksheet.of(knitting.setup())
+
+  <dialog.Dialog class="worksheet" aria-label={worksheet.title} on.close={on.close()}>
+    <header>
+      <h2>{worksheet.title}</h2>
+      <div class="buttons">
+        <button on.click={copy_steps(@sheet.as_text())}>
+          <Icon name={icons.clipboard_copy}/>"Copy"
+        </button>
+        <button on.click={Window.print()}><Icon name={icons.printer}/>"Print"</button>
+        <button on.click={on.close()}>"Close"</button>
+      </div>
+    </header>
+    <p>{@sheet.introduction}</p>
+    if @sheet.warning is some(warning) { <p class="alert warning">{warning}</p> }
+    <ol>
+      for place, step in @sheet.steps key place { <li>{step}</li> }
+    </ol>
+  </dialog.Dialog>
+}
+
+action copy_steps(text: Text) {
+  skip if running
+
+  if await Clipboard.write(text) {
+    toasts.show("Copied the steps.", kind: :success)
+  } else {
+    toasts.show(
+      "This browser wouldn’t copy them. You can select them, or print them.",
+      kind: :error,
+    )
+  }
+}
