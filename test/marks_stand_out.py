@@ -4,7 +4,10 @@
 Page tests can't read an SVG's colors. So this takes a picture of a debrief with and without each
 kind of mark, and counts the pixels that the mark changes by a contrast of at least 3 to 1.
 """
-import fcntl, functools, http.server, json, os, shutil, signal, subprocess, sys, tempfile, threading
+import sys
+
+sys.dont_write_bytecode = True
+import chromium
 
 # The fewest pixels that make each mark, which is about half of what it has in the usual colors.
 MARKS = {".fault-mark": 220, ".loose-ring": 90, ".column span": 15, ".row-number": 15,
@@ -45,56 +48,6 @@ COUNT_PIXELS = """async (mark, ...pictures) => {
 }"""
 
 
-class Browser:
-    """Talks to Chromium over its debugging pipe, which is on descriptors 3 and 4."""
-
-    def __init__(self, program, profile):
-        its_input, commands = os.pipe()
-        self.replies, its_output = os.pipe()
-        ends = [fcntl.fcntl(end, fcntl.F_DUPFD, 10) for end in (its_input, its_output)]
-        self.process = subprocess.Popen(
-            [program, "--headless", "--no-sandbox", "--remote-debugging-pipe",
-             "--window-size=1280,1000", f"--user-data-dir={profile}"],
-            preexec_fn=lambda: [os.dup2(end, to) for end, to in zip(ends, (3, 4))],
-            close_fds=False, stderr=subprocess.DEVNULL)
-        self.commands, self.unread, self.session = commands, b"", {}
-
-    def next_message(self):
-        while b"\0" not in self.unread:
-            self.unread += os.read(self.replies, 1 << 20)
-        message, self.unread = self.unread.split(b"\0", 1)
-        return json.loads(message)
-
-    def call(self, method, **params):
-        command = {"id": 1, "method": method, "params": params, **self.session}
-        os.write(self.commands, json.dumps(command).encode() + b"\0")
-        while "id" not in (reply := self.next_message()):
-            pass
-        return reply["result"]
-
-    def open(self, url, media):
-        self.session = {}
-        tab = self.call("Target.createTarget", url="about:blank")
-        self.session = self.call("Target.attachToTarget", flatten=True, **tab)
-        self.call("Emulation.setEmulatedMedia",
-                  features=[{"name": name, "value": value} for name, value in media.items()])
-        self.call("Page.navigate", url=url)
-
-    def run(self, function, *arguments):
-        reply = self.call("Runtime.evaluate", expression=f"({function})(...{json.dumps(arguments)})",
-                          awaitPromise=True, returnByValue=True)
-        assert "exceptionDetails" not in reply, reply
-        return reply["result"].get("value")
-
-    def picture(self):
-        return self.call("Page.captureScreenshot")["data"]
-
-
-class QuietHandler(http.server.SimpleHTTPRequestHandler):
-    def log_message(self, *_):
-        pass
-
-
 def faint_marks(browser, url, scheme, forced):
     browser.open(url, {"prefers-color-scheme": scheme, "forced-colors": forced,
                        "prefers-reduced-motion": "reduce"})
@@ -108,30 +61,6 @@ def faint_marks(browser, url, scheme, forced):
             yield f"{mark} is too faint in {scheme} colors, with forced-colors: {forced}"
 
 
-def main():
-    program = os.environ.get("CHROME_PATH") or shutil.which("chromium") or shutil.which("google-chrome")
-    if not program:
-        with open(os.environ["SKIP_FILE"], "w") as reason:
-            reason.write("Chromium wasn't found.")
-        return
-
-    signal.signal(signal.SIGALRM, lambda *_: sys.exit("Chromium stopped answering."))
-    signal.alarm(240)
-    handler = functools.partial(QuietHandler, directory=os.environ["SITE"])
-    server = http.server.ThreadingHTTPServer(("127.0.0.1", 0), handler)
-    url = f"http://127.0.0.1:{server.server_port}/?lesson=8"
-    with tempfile.TemporaryDirectory(ignore_cleanup_errors=True) as profile:
-        browser = Browser(program, profile)
-        threading.Thread(target=server.serve_forever, daemon=True).start()
-        try:
-            faults = [fault for scheme in ("light", "dark") for forced in ("none", "active")
-                      for fault in faint_marks(browser, url, scheme, forced)]
-        finally:
-            browser.process.terminate()
-            browser.process.wait()
-
-    if faults:
-        sys.exit("\n".join(faults))
-
-
-main()
+chromium.check(lambda browser, site: (
+    fault for scheme in ("light", "dark") for forced in ("none", "active")
+    for fault in faint_marks(browser, site + "?lesson=8", scheme, forced)))
