@@ -38,6 +38,6 @@ button.advised { outline: 3px solid #3d9bea; outline-offset: 1px }
 @media print {
   html, body { background: #fff }
 
-  /* The steps for one's needles are printed without the rest of the page. */
-  body:has(.worksheet) :not(:has(.worksheet), .worksheet, .worksheet *) { display: none }
+  /* The steps for one's needles come last, and are printed without all that's before them. */
+  .page > :has(~ .worksheet) { display: none }
 }

@@ -8,6 +8,7 @@ import ./course/attempt { Attempt }
 import ./debrief { Debrief }
 import ./keys
 import ./masthead { Masthead }
+import ./needles
 import ./progress
 import ./reading { Reading }
 import ./stage { Commentary, Stage }
@@ -44,5 +45,6 @@ view Page() {
     </main>
     <toasts.ToastList/>
     <tooltips.Tooltips/>
+    <needles.Steps/>
   </div>
 }

@@ -3,7 +3,7 @@ import browser { window }
 import widgets/toasts
 import ./address
 import ./course/lessons
-import ./needles { StepsForNeedles }
+import ./needles
 
 pub view Brief() {
   <section class="brief">
@@ -15,7 +15,7 @@ pub view Brief() {
       <small>"Lesson {number} of {lessons.count}"</small>
     } else {
       <div class="offers">
-        if address.own_knitting is some(knitting) { <StepsForNeedles knitting={knitting}/> }
+        <needles.Offer/>
         <button class="small" on.click={copy_link()}>"Copy a link to this"</button>
       </div>
     }

@@ -3,14 +3,27 @@
 import icons { Icon }
 import widgets/dialog
 import widgets/toasts
+import ./address
 import ./course/own { OwnKnitting }
 import ./words/worksheet
 
-pub view StepsForNeedles(knitting: OwnKnitting) {
-  var is_open = false
+var is_open = false
 
+task follow_the_address {
+  restart on address.exercise_name
+
+  @is_open = false
+}
+
+pub view Offer() {
+  if address.own_knitting is none { return }
   <button class="small" on.click={@is_open = true}>{worksheet.title}</button>
-  if @is_open { <Sheet knitting={knitting} on.close={@is_open = false}/> }
+}
+
+pub view Steps() {
+  if @is_open and address.own_knitting is some(knitting) {
+    <Sheet knitting={knitting} on.close={@is_open = false}/>
+  }
 }
 
 view Sheet(knitting: OwnKnitting, on.close) {

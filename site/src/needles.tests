@@ -186,3 +186,13 @@ test "lessons and mysteries offer no steps" {
   tab = open_tab(each("/", "/?lesson=7", "/?mystery=12", "/?mystery=9"))
   expect not tab.is_visible(offer)
 }
+
+test "keys don't reach the swatch from the steps, and going Back closes them" {
+  set_time_limit(120s)
+  tab = open_form()
+  click_each(tab, ["Rehearse it", "Column 5", offer])
+  tab.press("d")
+  tab.back()
+  tab.forward()
+  expect not tab.is_visible(css(".worksheet")) and tab.is_enabled(offer) and tab.is_disabled("Undo")
+}
