@@ -3,20 +3,27 @@ import widgets/dialog
 import ./address
 import ./bench
 import ./chart_editor { ChartEditor }
-import ./course/own
+import ./course/own { OwnKnitting }
 import ./course/practice
 import ./mistake_list { MistakeList }
 import ./picture/knitting { Knitting }
 import ./picture/layout
 import ./picture/yarn
 import ./rules/pattern { Named, Pattern }
-import ./rules/stitch { Face }
+import ./rules/stitch { Face, number_of }
 import ./rules/swatch { Setup, Swatch }
 
 const usual = Setup { pattern: Pattern(:stockinette), mistakes: [mistake_list.usual_in(4)] }
 
+// The form lists the mistakes from the knitter's right.
+fn to_edit(knitting: OwnKnitting) -> Setup {
+  var setup = knitting.setup()
+  setup.mistakes.sort_by(it => number_of(it.column, knitting.facing))
+  setup
+}
+
 pub view Composer(on.close) {
-  var draft = address.own_knitting?.setup() else usual
+  var draft = address.own_knitting.map(to_edit) else usual
   live described = own.from_setup(@draft)
   live preview = Swatch(@draft)
 

@@ -1,6 +1,9 @@
-import test_tabs { css, open_tab, wait }
+import test_tabs { BrowserTab, css, open_tab, wait }
 import ./rules/column { Flaw }
-import ./steps { click_each, enter_mistakes, entered_mistakes, loose_rows, open_form }
+import ./steps {
+  click_each, enter_mistakes, entered_mistakes, loose_rows, open_form, rehearse_own_chart,
+  three_mistakes,
+}
 
 with test_tabs
 
@@ -109,4 +112,34 @@ test "the preview is the swatch that the rehearsal begins with" {
   tab.click("Rehearse it")
   wait(1s)
   expect previewed is not none and tab.attribute(css(".stage {loop_yarn}"), "d") == previewed
+}
+
+fn checked(tab: BrowserTab) -> List<Text> {
+  tab.click("Check my repair")
+  tab.texts(css(".facing b, .figures div:first-child dd, .findings b"))
+}
+
+test "my own chart, side and mistakes are rehearsed, and their link opens them for someone else" {
+  set_time_limit(120s)
+  tab = open_form()
+  rehearse_own_chart(tab, three_mistakes)
+  tab.click("Copy a link to this")
+  link = "/?{(tab.copied() else "").cut('?').1 else ""}"
+  friend = open_tab(link, browser: "friend")
+  expect checked(each(tab, friend)) == [
+    "the wrong side",
+    "84 of 90",
+    "Unsecured loop in column 2",
+    "Unsecured loop in column 8",
+    "Loose strands in column 2, rows 9 and 10",
+    "Twisted stitch in column 4, row 6",
+    "Loose strands in column 8, rows 8 to 10",
+  ]
+  expect friend.count(css(".pattern-chart .purl")) == 19
+  expect friend.count(css(".pattern-chart :is(.dye-7, .dye-8, .dye-10.column-4) .purl")) == 19
+  friend.click("Your own mistake")
+  expect entered_mistakes(friend) == three_mistakes.reversed()
+  friend.visit(link.first_bytes(link.size - 1))
+  expect friend.is_visible("That link couldn’t be read, so here’s lesson 1.")
+  expect friend.is_visible("Lesson 1 of 8")
 }

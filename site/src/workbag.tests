@@ -212,3 +212,21 @@ test "a repair that was saved under a rehearsal's first link is found by either 
   tab.click("Column 5")
   expect loose_rows(tab) == "10"
 }
+
+test "the same knitting has the same repair in any order of entry, and other knitting doesn't" {
+  set_time_limit(120s)
+  tab = steps.open_form()
+  steps.rehearse_own_chart(tab, steps.three_mistakes)
+  click_each(tab, ["Column 8", "Pin the loop", "Lesson 1: The dropped stitch", "Your own mistake"])
+  steps.rehearse_own_chart(tab, steps.three_mistakes.reversed())
+  tab.click("Column 8")
+  expect commentary(tab) == "Column 8 has its live loop in row 7, on a pin."
+  click_each(tab, ["Your own mistake", "Purl in column 1, row 1", "Rehearse it"])
+  expect tab.count(css(".stage .pin")) == 0 and tab.is_disabled("Undo")
+  tab.back()
+  expect tab.count(css(".stage .pin")) == 1
+  tab.click("Your own mistake")
+  tab.type("Facing me", "The right side")
+  tab.click("Rehearse it")
+  expect tab.count(css(".stage .pin")) == 0 and tab.is_disabled("Undo")
+}
