@@ -104,3 +104,12 @@ test "a pinned loop is sent to the needle only once its column is mended" {
   expect tab.texts(css(".findings li > *"))
     == ["Pinned loop in column 5", "It’s safe there. Move it to the needle before you knit on."]
 }
+
+test "an unsecured loop's finding says to pin it, whether it's loose or on the hook" {
+  tab = open_tab("/?lesson=6")
+  click_each(tab, ["Column 8", "Hook from the front", "Check my repair"])
+  expect tab.texts(css(".findings span"))[..2] == [
+    "Nothing is holding it, so it can run. Pin it.",
+    "It would slide off as you put the hook down. Pin it.",
+  ]
+}

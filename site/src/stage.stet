@@ -79,13 +79,15 @@ view ColumnButton(at: ColumnIndex) {
 
 // The toolbox has the same buttons, so the Tab key passes these by.
 view StrandButtons(at: ColumnIndex) {
-  for row in bench.piece.columns[at].loose_strands() {
+  live column = bench.piece.columns[at]
+
+  for row in @column.loose_strands() {
     <button
       class="plain strand dye-{row + 1}"
       style.--x={column_x(at)}
       style.--y={layout.row_y(row)}
       tabindex="-1"
-      aria-label="Loose strand of row {row + 1}"
+      aria-label="{if verdict.is_skipped(@column, row) { "Skipped" } else { "Loose" }} strand of row {row + 1}"
       on.click={bench.make(:pull(row))}
     >
       <span>"{row + 1}"</span>

@@ -22,3 +22,10 @@ test "the debrief rings every kind of fault and nothing else, on both faces" {
   click_each(tab, ["Keep working", "Turn the work", "Check my repair"])
   expect ringed_rows(tab, 720 - x) == [2, 3, 4, 5, 7, 8, 10] and tab.count(css(".fault-mark")) == 7
 }
+
+test "a strand's button calls it skipped once it has been passed over" {
+  tab = open_tab("/")
+  click_each(tab, ["Column 5", "Hook from the front", "Loose strand of row 8"])
+  expect [7, 9].map(row => tab.name_of(css(".strand.dye-{row}")))
+    == ["Skipped strand of row 7", "Loose strand of row 9"]
+}
