@@ -90,7 +90,7 @@ test "on the wrong side, stitches count from my right, and changing the side kee
   enter_mistakes(tab, [(3, "reversed", 3)])
   click_each(tab, ["Rehearse it", "Column 7"])
   expect tab.texts(css(".facing b")) == ["the wrong side"]
-  expect tab.texts(css(".reading li"))[3] == "Row 7 should be a purl: knit"
+  expect tab.texts(css("li .wanted"))[3] == "purl" and tab.texts(css(".found"))[3] == "knit"
 
   // The form has the side that was described, even though the work has been turned since.
   click_each(tab, ["Turn the work", "Your own mistake"])

@@ -8,7 +8,9 @@ pub view Reading() {
   <section class="reading">
     <div>
       <h3>{bench.piece.pattern.label()} <small>"Right side. A dot is a purl."</small></h3>
-      <PatternChart pattern={bench.piece.pattern} outlined={bench.selected}/>
+      <div class="chart">
+        <PatternChart pattern={bench.piece.pattern} outlined={bench.selected}/>
+      </div>
     </div>
     if bench.selected is some(at) {
       <ColumnReading at={at}/>
@@ -22,16 +24,18 @@ pub view Reading() {
 
 view ColumnReading(at: ColumnIndex) {
   live facing = bench.piece.facing
-  live wanted = bench.piece.pattern.column(at)
 
   <div>
     <h3>"Your column {at + 1}" <small>"On the {@facing.label}"</small></h3>
+    <div class="line heads" aria-hidden="true">
+      <span class="wanted">"Should be"</span><span>"Is"</span>
+    </div>
     <ul>
       for row in reverse 0..row_count {
-        <li>
-          <span class="sr-only">
-            "Row {row + 1} should be a {@wanted[row].seen_from(@facing).name}: "
-          </span>
+        wanted = readout.wanted_in(bench.piece, at, row)
+        <li class="line">
+          <span class="wanted" aria-hidden="true">{wanted}</span>
+          <span class="sr-only">"Row {row + 1} should be a {wanted}: "</span>
           <span class="found">{readout.of_row(bench.piece.columns[at], row, @facing)}</span>
         </li>
       }

@@ -32,3 +32,22 @@ test "a strand that has been passed over is read out as skipped, and those above
   expect tab.texts(css(".found"))[..6]
     == ["loose strand", "loose strand", "knit", "skipped strand", "out of order", "out of order"]
 }
+
+test "beside each row is what it should be, on the face in view" {
+  tab = open_tab("/?lesson=7")
+  tab.click("Column 6")
+  expect tab.texts(css("li .wanted")).join(" ")
+    == "purl knit purl knit purl knit purl knit purl knit"
+  expect tab.texts(css(".reading li .found"))[4] == "knit"
+  tab.click("Turn the work")
+  expect tab.texts(css(".reading li > *"))[12..15] == ["knit", "Row 6 should be a knit:", "purl"]
+}
+
+test "the longest reading fits beside what it should be, on a narrow phone" {
+  set_time_limit(120s)
+  tab = open_tab("/")
+  tab.resize(each(320, 360), 740)
+  click_each(tab, ["Column 5", "Onto the needle"])
+  expect tab.texts(css(".found"))[0] == "skipped strand"
+  expect not tab.overflows_horizontally(css(".reading, .reading li"))
+}

@@ -15,6 +15,15 @@ pub fn of_row(column: Column, row: Row, facing: Face) -> Text {
   if stitch.is_twisted { "twisted {kind.name}" } else { kind.name }
 }
 
+// What a row should be, on the face in view.
+pub fn wanted_in(swatch: Swatch, at: ColumnIndex, row: Row) -> Str {
+  // A row reads as what it should be just when it has no fault.
+  claim (result == of_row(swatch.columns[at], row, swatch.facing))
+    == (verdict.fault_at(swatch, at, row) is none)
+
+  swatch.pattern.column(at)[row].seen_from(swatch.facing).name
+}
+
 // No fault hides, on either face: a row is read out as the pattern's stitch just when it has none.
 pub proof fn every_fault_is_read_out(swatch: Swatch, at: ColumnIndex, row: Row, facing: Face) {
   spec wanted = swatch.pattern.column(at)[row].seen_from(facing)
