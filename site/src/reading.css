@@ -16,7 +16,7 @@ p { align-self: center; margin: 0 0 0 0.5rem }
 ul { margin: 0; padding: 0.125rem 0 0; list-style: none; font-size: 0.8rem }
 .line { display: flex; gap: 0.4rem; height: 1.125rem; margin: 0; line-height: 1.125rem; white-space: nowrap; box-shadow: 0 1px color-mix(in srgb, var(--rule) 45%, transparent) }
 .heads { font-size: 0.75rem; font-weight: 700 }
-.chart { margin-top: 1.125rem }
+.chart { padding-top: 1.125rem }
 
 /* This gives way on a narrow screen, to make room for "skipped strand". */
 .wanted { flex: 0 1 4rem }
