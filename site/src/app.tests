@@ -23,3 +23,26 @@ test "the page survives being poked at random" {
   tab.run_random_steps(60)
   expect tab.count(css("h1")) == 1
 }
+
+test "a phone shows the swatch, the hook and pull buttons and what the column should be, all at once" {
+  set_time_limit(120s)
+  tab = open_tab("/?lesson=7")
+  tab.set_reduced_motion(true)
+  tab.resize(390, 800)
+  click_each(tab, ["Coach", "Column 6"])
+  expect tab.texts(css(".should-be span")).join(" ")
+    == "purl knit purl knit purl knit purl knit purl knit"
+  stage = tab.bounding_box(css(".stage"))
+  for needed in [css(".should-be span"), css(".two-lines"), css(".row-chip")] {
+    for box in tab.bounding_boxes(needed) {
+      expect box.y >= stage.y and box.y + box.height <= stage.y + 800.0
+      expect box.x >= 0.0 and box.x + box.width <= stage.x + stage.width
+    }
+  }
+
+  // Each word is level with its row's number.
+  expect tab.bounding_boxes(css(".should-be span")).map(it => it.y)
+    == tab.bounding_boxes(css(".row-number")).map(it => it.y).reversed()
+  tab.click("Turn the work")
+  expect tab.texts(css(".should-be .dye-6")) == ["knit"]
+}

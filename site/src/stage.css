@@ -22,13 +22,22 @@ svg { display: block; width: 100% }
 .fault-mark { fill: none; stroke: #fff; stroke-width: 3; filter: drop-shadow(0 0 3px #000) }
 .loose-ring { fill: none; stroke: #fff; stroke-width: 2.5; stroke-dasharray: 2 7; stroke-linecap: round }
 
-.row-number {
+.row-number, .should-be span {
   position: absolute;
   top: calc((var(--y) + 7) * var(--unit));
   left: calc(28 * var(--unit));
   translate: -50% -50%;
   color: var(--dye);
   font-weight: 700;
+}
+
+.should-be p { position: absolute; margin: 0; top: calc(7 * var(--unit)); right: calc(16 * var(--unit)) }
+
+/* The hook's handle can pass behind these. */
+.should-be span { left: calc(692 * var(--unit)); border-radius: 0.3em; background: #1b1f30 }
+
+@media not (max-width: 54rem) {
+  .should-be { display: none }
 }
 
 .work button {

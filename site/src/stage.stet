@@ -7,6 +7,7 @@ import ./picture/knitting { Knitting }
 import ./picture/layout
 import ./rules/stitch { ColumnIndex, column_count, row_count }
 import ./rules/verdict
+import ./words/readout
 
 pub view Stage() {
   <div class="stage">
@@ -31,6 +32,19 @@ pub view Stage() {
     for row in 0..row_count {
       <span class="row-number dye-{row + 1}" style.--y={layout.row_y(row)} aria-hidden="true">
         "{row + 1}"
+      </span>
+    }
+    if not bench.is_debriefing and bench.selected is some(at) { <ShouldBe at={at}/> }
+  </div>
+}
+
+// On a narrow screen the read-out is far below, so this repeats part of it beside the swatch.
+view ShouldBe(at: ColumnIndex) {
+  <div class="should-be" aria-hidden="true">
+    <p>"Column {at + 1} should be ↓"</p>
+    for row in reverse 0..row_count {
+      <span class="dye-{row + 1}" style.--y={layout.row_y(row)}>
+        {readout.wanted_in(bench.piece, at, row)}
       </span>
     }
   </div>
