@@ -97,7 +97,8 @@ pub fn open_form(address: Str = "/") -> BrowserTab {
 
 pub const three_mistakes: List<Entry> = [(8, "dropped", 2), (6, "twisted", 4), (2, "dropped", 3)]
 
-// Fills in the open form with a chart that has no name, held with the wrong side facing, and begins.
+// Fills in the open form with a chart that has no name, held with the wrong side facing, and
+// begins.
 pub fn rehearse_own_chart(tab: BrowserTab, entries: [Entry]) {
   click_each(tab, ["Swap row 7", "Swap row 8", "Purl in column 4, row 10"])
   tab.type("Facing me", "The wrong side")

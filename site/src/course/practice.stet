@@ -32,7 +32,8 @@ pub fn rehearsal(knitting: OwnKnitting) -> Exercise {
 }
 
 pub fn summary(setup: Setup) -> Text {
-  [only] = setup.mistakes else return "{setup.pattern.label()}, with {setup.mistakes.size} mistakes."
+  [only] =
+    setup.mistakes else return "{setup.pattern.label()}, with {setup.mistakes.size} mistakes."
   depth = own.rows_down(only.row).with_noun("row", "rows")
   "{setup.pattern.label()}, with a {only.flaw.name} stitch {depth} below the needle."
 }

@@ -68,7 +68,11 @@ fn about_loop(swatch: Swatch, at: ColumnIndex) -> Finding? {
   title = "Unsecured loop in column {at + 1}"
   match swatch.columns[at].hold {
     :needle => none
-    :nothing => Finding { title, detail: "Nothing is holding it, so it can run. Pin it.", is_fault: true }
+    :nothing => Finding {
+      title,
+      detail: "Nothing is holding it, so it can run. Pin it.",
+      is_fault: true,
+    }
     :hook => Finding {
       title,
       detail: "It would slide off as you put the hook down. Pin it.",
