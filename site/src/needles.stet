@@ -27,7 +27,7 @@ pub view Steps() {
 }
 
 view Sheet(knitting: OwnKnitting, on.close) {
-  live sheet = worksheet.of(knitting.setup())
+  live sheet = worksheet.of(knitting)
 
   <dialog.Dialog class="worksheet" aria-label={worksheet.title} on.close={on.close()}>
     <header>

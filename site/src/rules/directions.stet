@@ -1,69 +1,101 @@
-// Works out the steps for mending real knitting, in the terms of someone who's holding it.
-import ./stitch { Kind, Row, Side, StitchNumber, column_count, column_of, row_count }
-import ./swatch { Mistake, Setup }
-
-// None of these turns the work. A strand is numbered from the lowest, as in "1 of 4", and its kind
-// is as it looks from the side that's facing.
-pub type Action =
-  | pin
-  | release(rows: Int)
-  | hook(Side)
-  | twist
-  | pull(number: Int, count: Int, kind: Kind)
-  | needle
-
-pub data Direction { stitch: StitchNumber, action: Action }
+// Works out the steps for mending real knitting, by making the repair on a swatch.
+import ./column { Hold }
+import ./stitch { Side, StitchNumber, column_count, column_of, number_of, row_count }
+import ./swatch { Setup, Swatch }
+import ./unraveling { sound_height }
+import ./verdict
+import ./walkthrough { Direction, Walkthrough, is_free_to_work, is_work_in, outcome }
 
 pub fn of(setup: Setup) -> List<Direction> {
-  var directions = List<Direction>()
+  proved require not setup.is_front_only
+
+  // Following them exactly passes, with no move refused, no loop running and no stitch wasted.
+  claim outcome(Swatch(setup), result) is some(mended)
+    and verdict.passes(mended)
+    and every at, column in mended.columns {
+      column.hold == :needle
+        and column.ran == 0
+        and unraveling.of_column(mended, at).unnecessary() == 0
+    }
+
+  start = Swatch(setup)
+  var walk = Walkthrough(start)
   for stitch in 1..=column_count {
-    if mistake_in(setup, stitch)?.flaw == :dropped {
-      directions.push(Direction { stitch, action: :pin })
+    invariant walk.start == start and has_got_to(start, walk.piece, stitch - 1, 0)
+
+    if walk.piece.columns[column_of(stitch, setup.facing)].hold == :nothing {
+      walk.add(stitch, :pin)
     }
   }
 
   for stitch in 1..=column_count {
-    if mistake_in(setup, stitch) is some(mistake) {
-      add_mending(edit directions, setup, stitch, mistake)
-    }
+    invariant walk.start == start and has_got_to(start, walk.piece, column_count, stitch - 1)
+
+    at = column_of(stitch, setup.facing)
+    if walk.piece.columns[at].stitches != setup.pattern.column(at) { mend(edit walk, stitch) }
   }
 
-  directions
+  walk.directions
 }
 
-fn mistake_in(setup: Setup, stitch: StitchNumber) -> Mistake? {
-  setup.mistakes.first_where(it => it.column == column_of(stitch, setup.facing))
-}
+fn mend(edit walk: Walkthrough, stitch: StitchNumber) {
+  spec before = old walk.piece
+  spec place = column_of(stitch, before.facing)
+  spec chain = before.columns[place].stitches
+  spec sound = sound_height(chain, before.pattern.column(place))
+  proved require not before.is_front_only and before.columns.all(it => it.is_secured())
+  proved require 1 <= sound < row_count
+  claim walk.start == old walk.start and is_work_in(place, before, walk.piece)
+  claim walk.piece.columns[place].stitches == before.pattern.column(place)
+  claim walk.piece.columns[place].hold == :needle
+  claim walk.piece.columns[place].unraveled == before.columns[place].unraveled + chain.size - sound
 
-fn add_mending(
-  edit directions: List<Direction>,
-  setup: Setup,
-  stitch: StitchNumber,
-  mistake: Mistake,
-) {
-  // A reversed stitch has to come out. A dropped or twisted one is the loop to start from.
-  first: Row = if mistake.flaw == :reversed { mistake.row } else { mistake.row + 1 }
-  count = row_count - first
-  if mistake.flaw != :dropped {
-    directions.push(Direction { stitch, action: :release(count) })
-  }
+  at = column_of(stitch, walk.piece.facing)
+  wanted = walk.piece.pattern.column(at)
+  first = sound_height(walk.piece.columns[at].stitches, wanted)
+  unsound = walk.piece.columns[at].stitches.size - first
+  if unsound > 0 { walk.add(stitch, :release(unsound)) }
 
-  wanted = setup.pattern.column(mistake.column)
   for row in first..row_count {
-    kind = wanted[row].seen_from(setup.facing)
-    if row == first or wanted[row].kind != wanted[row - 1].kind {
-      directions.push(Direction {
-        stitch,
-        action: :hook(if kind == :knit { :front } else { :rear }),
-      })
+    invariant walk.start == old walk.start and is_work_in(at, before, walk.piece)
+    invariant walk.piece.columns[at].unraveled == before.columns[at].unraveled + unsound
+    invariant walk.piece.columns[at].stitches
+      == if row == first { chain[..first] } else { wanted[..row] }
+    invariant row == first or walk.piece.columns[at].hold == :hook
+
+    kind = wanted[row].seen_from(walk.piece.facing)
+    side: Side = if kind == :knit { :front } else { :rear }
+    if walk.piece.columns[at].hold != :hook or walk.piece.hook_side != side {
+      walk.add(stitch, :hook(side))
     }
 
-    if row == first and mistake.flaw == :twisted {
-      directions.push(Direction { stitch, action: :twist })
-    }
-
-    directions.push(Direction { stitch, action: :pull(row - first + 1, count, kind) })
+    if walk.piece.columns[at].live_loop().is_twisted { walk.add(stitch, :twist) }
+    walk.add(stitch, :pull(row - first + 1, row_count - first, kind))
   }
 
-  directions.push(Direction { stitch, action: :needle })
+  walk.add(stitch, :needle)
+}
+
+// Counting from the right, this many stitches are safe, and this many are mended with no waste.
+spec fn has_got_to(start: Swatch, now: Swatch, pinned: Int, mended: Int) -> Bool {
+  now.pattern == start.pattern
+    and now.facing == start.facing
+    and not now.is_front_only
+    and every at, column in now.columns {
+      found = start.columns[at]
+      wanted = start.pattern.column(at)
+      stitch = number_of(at, start.facing)
+      column.ran == 0
+        and column.original == found.stitches
+        and if stitch <= mended {
+          column.stitches == wanted
+            and column.hold == :needle
+            and column.unraveled == found.stitches.size - sound_height(found.stitches, wanted)
+        } else {
+          column.stitches == found.stitches
+            and column.unraveled == 0
+            and column.hold
+              == if found.hold == :nothing and stitch <= pinned { Hold.pin } else { found.hold }
+        }
+    }
 }

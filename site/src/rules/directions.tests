@@ -1,9 +1,7 @@
 import ./column { Flaw }
 import ./pattern { Named, Pattern }
 import ./stitch { Face }
-import ./swatch { Swatch }
-import ./unraveling
-import ./verdict
+import ./swatch { Mistake }
 
 // Does what a knitter would, knowing only the directions and what's in front of them. A move that's
 // refused fails the test.
@@ -49,7 +47,7 @@ test "the directions mend nine mistakes of every kind and depth, on either side"
 test "the dropped loops are pinned first, and then each stitch is mended from right to left" (
   setup: Setup,
 ) {
-  directions = of(setup)
+  directions = of(Setup { ..setup, is_front_only: false })
   pins = directions.filter(it => it.action == :pin).map(it => it.stitch)
   rest = directions[pins.size..]
   expect pins.size == Swatch(setup).columns.count(it => it.hold == :nothing)
@@ -61,8 +59,9 @@ test "each stitch's strands count from 1, and the hook goes in only for the next
   setup: Setup,
 ) {
   for stitch in 1..=column_count {
-    actions =
-      of(setup).filter(it => it.stitch == stitch and it.action != :twist).map(it => it.action)
+    actions = of(Setup { ..setup, is_front_only: false })
+      .filter(it => it.stitch == stitch and it.action != :twist)
+      .map(it => it.action)
     var pulled = 0
     for place, action in actions {
       if action is :hook(_) { expect actions[place + 1] is :pull(_, _, _) }

@@ -1,13 +1,15 @@
 // Puts the directions for real knitting into words, to be shown, copied or printed.
+import ../course/own { OwnKnitting }
 import ../course/practice
-import ../rules/directions { Direction }
-import ../rules/swatch { Setup }
+import ../rules/directions
+import ../rules/walkthrough { Direction }
 
 pub const title = "Steps for my needles"
 
 pub data Worksheet { introduction: Text, warning: Text?, steps: List<Text> }
 
-pub fn of(setup: Setup) -> Worksheet {
+pub fn of(knitting: OwnKnitting) -> Worksheet {
+  setup = knitting.setup()
   Worksheet {
     introduction: "{practice.summary(setup)} Hold the work with the {setup.facing.label} facing you, "
       + "and don’t turn it. Count stitches from your right, dropped ones included, and strands from "
