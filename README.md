@@ -6,8 +6,9 @@ the rear, pull each strand back through, and secure the loop. **Check my repair*
 beside the pattern, and points out skipped strands and unnecessary unraveling.
 
 There are eight lessons, and a **Coach** that gives the next step from wherever you've got to.
-**Your own mistake** sets up a swatch like the one on your needles, or a mystery one, with a link to
-post to your group. **Guide** shows what each fault looks like, and lists the keys. The browser
+**Your own mistake** copies the chart, side and mistakes of the knitting on your needles, or sets up a
+mystery swatch, with a link to post to your group. **Steps for my needles** lists the repair of your own
+knitting, to copy or print. **Guide** shows what each fault looks like, and lists the keys. The browser
 remembers which lessons you've passed, and a tab keeps each repair that you begin until it's closed.
 
 It's written in Stet, whose pages are experimental, and it has been tried only in Chromium. It has
@@ -16,8 +17,13 @@ no server. These commands need Node 22.15 or later.
     stet run --watch    # serves the page
     stet prove          # proves the claims
     stet test           # runs the tests, a few of them in Chromium
-    stet test --scripts # also measures the marks' contrast, which needs Python 3.10
+    stet test --scripts # also checks the marks' contrast and the printout, which needs Python 3.10
     stet release        # writes the site to site/dist
+
+## A question for the owner
+
+- Should knitting that's described from its other side keep the same saved repair? For now each side
+  has its own, since the same moves make other stitches when the work begins the other way round.
 
 ## The rules
 
@@ -84,8 +90,12 @@ These are the page's choices.
 - An address that has `lesson`, `mystery`, `knitting`, `pattern`, `stitch`, `column` or `down`, but from
   which no exercise can be read, opens lesson 1 and says so. The notice stays until a link or button
   opens an exercise. If one can be read, it opens with no notice. Other parameters are ignored.
-- The side that faces you is part of the knitting, so each side has its own saved repair. The same
-  moves would make other stitches from the other side.
+- A rehearsal's link is `?knitting=` and 28 letters or digits. Copying it leaves out any other parameter.
+  The first links, with `pattern`, `stitch`, `column` and `down`, still open, with their saved repairs.
+- A new mistake is dropped 3 rows down, in the first free stitch from your right. Sending the form with
+  the knitting that's already open starts its repair over, which Undo takes back.
+- A dropped stitch keeps its place when the steps count stitches.
+- On a narrow screen, what the chosen column should be is also shown down the swatch's right edge.
 - Mysteries use only the first five patterns, and not 1×1 or 2×2 rib, so that their links still hold.
 - A lesson is ticked when you check a repair of it that passes, and then stays ticked.
 
@@ -131,6 +141,27 @@ These hold for every swatch and every series of moves.
 - On either face, a row is read out as the pattern's stitch exactly when it has no fault. It's read out
   as a skipped strand, a loose strand or out of order exactly when the verdict says so. The words for
   a twisted or reversed stitch are only tested.
+- What a row "should be" is the same as what it reads exactly when the row has no fault. Which word it
+  is for a faulty row is only tested.
+
+**Your own knitting** (rules/pattern.stet, and course/own.stet, code.stet, simple.stet and practice.stet)
+
+- Swapping a square, row or column of a chart changes those squares and no others.
+- A description is refused exactly when it has no mistake, or two in a column. Otherwise its chart,
+  side and mistakes reach the swatch with none lost, moved or added. The edge warning is chosen exactly
+  when a mistake is in column 1 or 9.
+- The code in a rehearsal's link reads back as exactly that knitting, and anything shorter reads as
+  nothing. Getting the code into and out of the address is only tested.
+- Two rehearsals' repairs are saved under the same name exactly when they have the same chart, side and
+  mistakes.
+
+**The steps** (rules/directions.stet and walkthrough.stet)
+
+- For any chart, side and mistakes, following the steps passes, with every loop on the needle, no move
+  refused, no loop running and no stitch wasted. Each pull takes the lowest loose strand, and makes the
+  knit or purl that it names. No step can turn the work.
+- Their order, that "1 of 4" starts at 1, their words, and that stitches are counted from the right
+  edge for the side that's facing, are only tested.
 
 **Undo, saving and ticks** (course/attempt.stet, bench.stet, workbag.stet and app.stet)
 
@@ -165,9 +196,12 @@ The proofs are about calls that return. That the page never panics is only teste
   each kind of mistake in each row of one column of each pattern, generated swatches and moves, and
   swatches whose every column is botched. Where only the front is allowed, they also try botched
   columns, and series of three moves.
-- That the five patterns are the ones that their names say, and each lesson's mistakes.
+- That the seven patterns are the ones that their names say, and each lesson's mistakes.
+- That old links open the same swatches. The tests try all 1,080 of the first rehearsals, and compare
+  2,005 mysteries with what the earlier page made of them.
+- That the steps print whole, in black on white. test/steps_print.py reads a PDF of the longest list.
 - That the yarn shows each purl, twist, skipped strand and change of order. The tests measure every
-  stitch of generated botched swatches, in each pattern and on both faces.
+  stitch of generated botched swatches, in each pattern and generated charts, on both faces.
 - That the debrief rings each fault on the swatch, and gives it a dark square and its symbol on the
   chart. All five kinds are compared with answers worked out by hand, at both edges and on both faces.
 - That the findings are in order. They're compared with a plain walk up each column of generated
@@ -176,7 +210,7 @@ The proofs are about calls that return. That the page never panics is only teste
   swatch, and the yarn, read-out, rings, charts, figures and findings are compared.
 - That the rings, the chart's symbols and the swatch's numbers stand out in light, dark and
   high-contrast colors. test/marks_stand_out.py measures their pixels in one debrief.
-- The commentary, hints, warnings, buttons, keys, dragging, links (also damaged ones), saved ticks and
+- The form, commentary, hints, warnings, buttons, keys, dragging, links (also damaged ones), saved ticks and
   repairs (also from two tabs at once) and the fit on a phone.
 
 The yarn's colors and the tips about real yarn are neither proved nor tested.
@@ -185,14 +219,15 @@ The yarn's colors and the tips about real yarn are neither proved nor tested.
 
 | In site/src | |
 |-|-|
-| rules/ | Stitches, columns, moves, the verdict and the coach. It has no vars or views |
+| rules/ | Stitches, columns, moves, the verdict, the coach and the steps for real needles. It has no vars or views |
 | picture/ | Lays each row's yarn out in three dimensions, and paints it in layers of depth |
-| course/ | The lessons, rehearsals and mysteries, and one attempt at any of them |
-| words/ | The commentary, read-out, findings and hints |
+| course/ | The lessons, rehearsals and mysteries, a rehearsal's link, and one attempt at any of them |
+| words/ | The commentary, read-out, findings, hints and the steps' wording |
 | The rest | The page's state, which is mostly in bench.stet, and its views |
 
-The page uses Stet's look, icons, dialog, toasts, tooltips and shortcuts. It leaves out extra/undo,
-since that keeps whole swatches and the saved steps already serve; extra/data_table, since a knitting
-chart is a picture with nothing to sort; widgets/tabs, since lessons are links and the arrow keys
-choose columns; and extra/zoomable, since the swatch always fits, and dragging on it unravels.
+The page uses Stet's look, icons, dialog, toasts, tooltips, shortcuts and list_keys. It leaves out
+extra/undo, since that keeps whole swatches and the saved steps already serve; extra/data_table, since
+a knitting chart has nothing to sort or type, and its numbers are buttons; widgets/tabs, since lessons
+are links and the arrow keys choose columns; and extra/zoomable, since the swatch always fits, and
+dragging on it unravels.
 Repairs aren't kept in a storage.slot, as the ticks are, since the prover can't see where a slot writes.
