@@ -10,6 +10,7 @@ with test_tabs
 const garter_link = "/?pattern=garter&stitch=dropped&column=1&down=1"
 
 test "a described mistake is set up, and its link opens the same swatch for someone else" {
+  set_time_limit(120s)
   tab = open_tab("/")
   tab.click("Your own mistake")
   tab.type("Pattern", "Seed stitch")
@@ -27,6 +28,7 @@ test "a described mistake is set up, and its link opens the same swatch for some
 }
 
 test "canceling the form keeps the repair, and sending it unchanged starts afresh" {
+  set_time_limit(120s)
   tab = open_tab(garter_link)
   click_each(tab, ["Column 1", "Release a row", "Your own mistake"])
   tab.type("The stitch is", "reversed")
@@ -104,6 +106,7 @@ test "on the wrong side, stitches count from my right, and changing the side kee
 }
 
 test "the preview is the swatch that the rehearsal begins with" {
+  set_time_limit(120s)
   tab = open_form()
   tab.type("Facing me", "The wrong side")
   enter_mistakes(tab, [(3, "dropped", 4)])

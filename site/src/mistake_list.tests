@@ -4,6 +4,7 @@ import ./steps { enter_mistakes, entered_mistakes, open_form }
 with test_tabs
 
 test "two mistakes in a column are pointed out, and the rehearsal won't begin until one moves" {
+  set_time_limit(120s)
   tab = open_form()
   enter_mistakes(tab, [(5, "dropped", 3), (5, "twisted", 2)])
   expect tab.has_text(

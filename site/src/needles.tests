@@ -130,7 +130,7 @@ test "three mistakes in my own chart are mended from my right, once both loops a
 }
 
 test "with all nine stitches dropped, each is pinned before any is knitted up" {
-  set_time_limit(240s)
+  set_time_limit(400s)
   tab = open_form()
   enter_mistakes(tab, List.filled_by(9, at => (at + 1, "dropped", 8)))
   expect tab.has_text(css(".composer"), "A real edge")

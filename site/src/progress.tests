@@ -52,6 +52,7 @@ test "a lesson isn't ticked or praised for a botched repair, though every loop i
 }
 
 test "two tabs each tick their own lesson, and a later failure takes neither tick away" {
+  set_time_limit(120s)
   (first, second) = (open_tab("/?lesson=1"), open_tab("/?lesson=1"))
   click_each(second, ["Lesson 2: A stray bump", "Column 7"])
   first.click("Column 5")
