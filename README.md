@@ -20,11 +20,6 @@ no server. These commands need Node 22.15 or later.
     stet test --scripts # also checks the marks' contrast and the printout, which needs Python 3.10
     stet release        # writes the site to site/dist
 
-## A question for the owner
-
-- Should knitting that's described from its other side keep the same saved repair? For now each side
-  has its own, since the same moves make other stitches when the work begins the other way round.
-
 ## The rules
 
 - Each loose strand belongs to one row, and using it out of order leaves a visible fault.
@@ -34,6 +29,7 @@ no server. These commands need Node 22.15 or later.
   refused, no loop running and no stitch wasted.
 - A rehearsal's link opens exactly the knitting that was described.
 - Every link that the page has ever given out opens the same swatch as it did, mysteries included.
+- A mistake 0 rows down leaves rows 1 to 9 of its column, and every other column, as they'd be without it.
 
 SPEC.md leaves the rest open. The owner has settled these.
 
@@ -44,6 +40,9 @@ SPEC.md leaves the rest open. The owner has settled these.
 - A repair lasts until its tab closes, even once it has passed.
 - Your own knitting is a chart, the side that faces you, and at least one mistake, at most one to a
   column. With two in a column, the form says so and won't begin. A rehearsal earns no tick.
+- A mistake in your own knitting is 0 to 8 rows below the needle, and 0 is row 10. There, a reversed or
+  twisted stitch is "on the needle". A dropped one is "just off the needle": it has no ladder yet, and
+  runs as any loose loop does. Lessons and mysteries have no mistake in row 10.
 - The chart always shows the right side. Pressing a square swaps knit and purl, and pressing a number
   swaps its row or column. A chart that equals a named pattern has that name, and any other is "Your
   chart". Editing it keeps the mistakes.
@@ -51,12 +50,14 @@ SPEC.md leaves the rest open. The owner has settled these.
   Changing the side turns the knitting over, and mistakes keep their columns.
 - A rehearsal's link that's cut short anywhere after its first "=" gets the damaged-link notice.
 - The same knitting has the same saved repair, however it was entered, and different knitting never
-  shares one.
+  shares one. Knitting that's described from its other side has its own.
 - **Steps for my needles** are for the knitting as described, whatever you've done since, and only a
   rehearsal has them. They never turn the work, count stitches from your right, and call knit and purl
   as you see them. They pin every dropped loop, and then mend each stitch from your right to your left.
   The hook goes in from the side that the first strand needs, and again only when the side changes.
   Copied or printed, they give the side facing and any edge warning.
+- With the wrong side facing, and only then, the steps' introduction ends by matching each faulty stitch
+  to its column, from your right: "On the swatch, stitch 2 is column 8, and stitch 6 is column 4."
 - The read-out shows what each row should be on the face in view. On a phone of 390 by 800, that fits
   on one screen with the swatch and the hook and pull buttons.
 - An unsecured loop's finding says to pin it, and a skipped strand's button calls it skipped.
@@ -92,9 +93,13 @@ These are the page's choices.
   opens an exercise. If one can be read, it opens with no notice. Other parameters are ignored.
 - A rehearsal's link is `?knitting=` and 28 letters or digits. Copying it leaves out any other parameter.
   The first links, with `pattern`, `stitch`, `column` and `down`, still open, with their saved repairs.
+  Their `down` is still 1 to 8, since none was given out with 0.
 - A new mistake is dropped 3 rows down, in the first free stitch from your right. Sending the form with
   the knitting that's already open starts its repair over, which Undo takes back.
 - A dropped stitch keeps its place when the steps count stitches.
+- In the steps, a loop that's just off the needle is pinned with the other dropped loops, and goes onto
+  the needle in its turn. A twisted stitch on the needle has no strand to pull, so it's hooked from the
+  front, as the coach does.
 - On a narrow screen, what the chosen column should be is also shown down the swatch's right edge.
 - Mysteries use only the first five patterns, and not 1×1 or 2×2 rib, so that their links still hold.
 - A lesson is ticked when you check a repair of it that passes, and then stays ticked.
