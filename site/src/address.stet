@@ -2,9 +2,9 @@
 import router
 import ./course/code
 import ./course/lessons
-import ./course/own { OwnKnitting, RowsDown }
+import ./course/own { OwnKnitting }
 import ./course/practice
-import ./course/simple { SimpleRehearsal }
+import ./course/simple { Depth, SimpleRehearsal }
 import ./rules/column { Flaw }
 import ./rules/pattern { first_five }
 import ./rules/stitch { StitchNumber }
@@ -58,7 +58,7 @@ fn read_simple() -> SimpleRehearsal? {
     pattern: try first_five.first_where(it => it.name == router.query("pattern")),
     flaw: try Flaw.from_name(try router.query("stitch")),
     column: try StitchNumber.of(try number_called("column")),
-    rows_down: try RowsDown.of(try number_called("down")),
+    rows_down: try Depth.of(try number_called("down")),
   }
 }
 

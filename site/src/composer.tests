@@ -48,7 +48,7 @@ test "passing a rehearsal ticks no lesson, and leads on to a mystery" {
 }
 
 test "a link that's damaged opens the first lesson" {
-  tab = open_tab(garter_link.replace("down=1", each("down=9", "")))
+  tab = open_tab(garter_link.replace("down=1", each("down=9", "down=0", "")))
   expect tab.is_visible("Lesson 1 of 8")
 }
 

@@ -4,9 +4,12 @@ import ../rules/column { Flaw }
 import ../rules/pattern { Named, Pattern, first_five }
 import ../rules/stitch { StitchNumber, column_count }
 import ./code
-import ./own { OwnKnitting, RowsDown, Slip }
+import ./own { OwnKnitting, Slip }
 
-pub data SimpleRehearsal { pattern: Named, flaw: Flaw, column: StitchNumber, rows_down: RowsDown }
+// Its mistake was always below the needle.
+pub type Depth = Int where 1 <= it <= 8
+
+pub data SimpleRehearsal { pattern: Named, flaw: Flaw, column: StitchNumber, rows_down: Depth }
 
 pub fn SimpleRehearsal.knitting(self) -> OwnKnitting {
   var slips: [Slip?; column_count] = [none; column_count]
@@ -24,7 +27,7 @@ fn from_knitting(knitting: OwnKnitting) -> SimpleRehearsal? {
     pattern,
     flaw: slip.flaw,
     column: at + 1,
-    rows_down: own.rows_down(slip.row),
+    rows_down: try Depth.of(own.rows_down(slip.row)),
   }
 
   if simple.knitting() == knitting { simple } else { none }
