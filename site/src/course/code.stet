@@ -1,4 +1,4 @@
-// Writes knitting as a code for its link. Links have been posted, so this format must never change.
+// Writes knitting as a code for its link. Links have been posted, so no code's meaning may change.
 //
 // A code is digits in base 32. The first is the side that's facing. Then each column has three: the
 // purls of its lower five rows, those of its upper five, and its mistake. Every code is the same
@@ -96,12 +96,14 @@ fn has_purl(lower: Digit, upper: Digit, row: Row) -> Bool {
 
 fn has_bit(digit: Digit, bit: Int) -> Bool { (digit >> bit) % 2 == 1 }
 
+// Links had taken the digits up to 24 before a mistake could be in the row on the needle.
 fn slip_digit(mistake: Slip?) -> Digit {
   slip = mistake else return 0
+  is_top_row = slip.row == row_count - 1
   match slip.flaw {
-    :dropped => slip.row
-    :twisted => slip.row + 8
-    :reversed => slip.row + 16
+    :dropped => if is_top_row { 25 } else { slip.row }
+    :twisted => if is_top_row { 26 } else { slip.row + 8 }
+    :reversed => if is_top_row { 27 } else { slip.row + 16 }
   }
 }
 
@@ -110,6 +112,9 @@ fn slip_of(digit: Digit) -> Slip? {
     1..=8 => Slip { flaw: :dropped, row: digit }
     9..=16 => Slip { flaw: :twisted, row: digit - 8 }
     17..=24 => Slip { flaw: :reversed, row: digit - 16 }
+    25 => Slip { flaw: :dropped, row: row_count - 1 }
+    26 => Slip { flaw: :twisted, row: row_count - 1 }
+    27 => Slip { flaw: :reversed, row: row_count - 1 }
     else => none
   }
 }

@@ -1,3 +1,4 @@
+import ../rules/column { Flaw }
 import ../rules/swatch { Mistake, Setup }
 
 test "a code reads back as its knitting, and as nothing once it's cut short" (
@@ -25,12 +26,22 @@ test "a code that has been posted keeps its meaning" {
   expect read(sample)?.setup() == setup
 }
 
+// Each kind's letters go up from row 2 to row 10. The last of each came later than the rest.
+test "every mistake keeps its letter" {
+  (flaw, letters) =
+    each((Flaw.dropped, "12345678p"), (Flaw.twisted, "9abcdefgq"), (Flaw.reversed, "hijklmnor"))
+  row = each(1..=9)
+  code = "000{Char(letters[row - 1])}{"000".repeat(8)}"
+  knitting = read(code) else panic("{code} should be a code")
+  expect knitting.setup().mistakes == [Mistake { flaw, column: 0, row }] and write(knitting) == code
+}
+
 test "text that was never a code can't be read" {
   expect read(
     each(
       "{sample}0",
       sample.replace("1al1", "2al1"),
-      sample.replace("o", "p"),
+      sample.replace("o", "s"),
       sample.replace("a", "w"),
       sample.replace("lo", "é"),
       "0".repeat(size),

@@ -4,8 +4,8 @@ import ../rules/pattern { Pattern }
 import ../rules/stitch { Face, column_count, row_count }
 import ../rules/swatch { Mistake, Setup }
 
-// A knitter counts down from the row on the needle.
-pub type RowsDown = Int where 1 <= it <= row_count - 2
+// A knitter counts down from the row on the needle, which is 0.
+pub type RowsDown = Int where 0 <= it <= row_count - 2
 
 pub fn row_at(down: RowsDown) -> MistakeRow { row_count - 1 - down }
 pub fn rows_down(row: MistakeRow) -> RowsDown { row_count - 1 - row }

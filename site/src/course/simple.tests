@@ -8,4 +8,11 @@ test "every simple rehearsal has the swatch and the name that it always had" {
   expect name_of(knitting) == "{pattern.name} {flaw.name} {column} {down}"
 }
 
+test "a mistake in the row on the needle is never named as a simple rehearsal" {
+  var slips: [Slip?; column_count] = [none; column_count]
+  slips[4] = Slip { flaw: :dropped, row: 9 }
+  expect name_of(OwnKnitting { pattern: Pattern(:stockinette), facing: :right, slips })
+    == "knitting 000000000000000p000000000000"
+}
+
 expect first_five.map(it => "{it.name}") == ["stockinette", "garter", "rib", "seed", "diamond"]

@@ -25,7 +25,7 @@ test "a twisted stitch is turned on the hook, and isn't undone" {
 }
 
 test "the coach mends every single mistake without waste" {
-  mistake = Mistake { flaw: each(Flaw.all), column: middle, row: each(1..9) }
+  mistake = Mistake { flaw: each(Flaw.all), column: middle, row: each(1..=9) }
   var swatch = Swatch(Setup {
     pattern: Pattern(each(Named.all)),
     mistakes: [mistake],

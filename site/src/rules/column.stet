@@ -7,8 +7,8 @@ pub type Hold = needle | pin | hook | nothing
 
 pub type Flaw = dropped | twisted | reversed
 
-// A mistake lies above the cast-on and below the needle.
-pub type MistakeRow = Int where 1 <= it < row_count - 1
+// A mistake lies above the cast-on, and may be in the row on the needle.
+pub type MistakeRow = Int where 1 <= it < row_count
 
 pub type Column {
   pub readonly stitches: List<Stitch>,
@@ -44,7 +44,10 @@ pub fn Column.new(wanted: [Stitch]) -> Column {
 
 pub fn Column.with_mistake(wanted: [Stitch], flaw: Flaw, row: MistakeRow) -> Column {
   proved require is_whole(wanted)
-  claim result.stitches != wanted and result.hold != :hook
+  claim result.hold == if flaw == :dropped { Hold.nothing } else { Hold.needle }
+
+  // A loop that has only just slid off is the one mistake that leaves every stitch as it should be.
+  claim (result.stitches == wanted) == (flaw == :dropped and row == row_count - 1)
 
   var stitches: List<Stitch> = wanted
   match flaw {

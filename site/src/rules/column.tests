@@ -32,3 +32,11 @@ test "a loop that's held doesn't run" {
   column.tug()
   expect column.stitches.size == 6
 }
+
+test "a loop that has just slid off has no ladder, until it runs" {
+  var column = dropped_at(9)
+  expect column.live_loop().strand == 9 and column.hold == :nothing
+  expect column.loose_strands().is_empty()
+  column.tug()
+  expect column.loose_strands() == [9] and column.ran == 1
+}

@@ -33,21 +33,23 @@ pub fn of(setup: Setup) -> List<Direction> {
 
     at = column_of(stitch, setup.facing)
     if walk.piece.columns[at].stitches != setup.pattern.column(at) { mend(edit walk, stitch) }
+    if walk.piece.columns[at].hold != :needle { walk.add(stitch, :needle) }
   }
 
   walk.directions
 }
 
+// Makes a column match the pattern, and leaves its loop on the hook.
 fn mend(edit walk: Walkthrough, stitch: StitchNumber) {
   spec before = old walk.piece
   spec place = column_of(stitch, before.facing)
   spec chain = before.columns[place].stitches
   spec sound = sound_height(chain, before.pattern.column(place))
   proved require not before.is_front_only and before.columns.all(it => it.is_secured())
-  proved require 1 <= sound < row_count
+  proved require 1 <= sound and chain != before.pattern.column(place)
   claim walk.start == old walk.start and is_work_in(place, before, walk.piece)
   claim walk.piece.columns[place].stitches == before.pattern.column(place)
-  claim walk.piece.columns[place].hold == :needle
+  claim walk.piece.columns[place].hold == :hook
   claim walk.piece.columns[place].unraveled == before.columns[place].unraveled + chain.size - sound
 
   at = column_of(stitch, walk.piece.facing)
@@ -73,7 +75,11 @@ fn mend(edit walk: Walkthrough, stitch: StitchNumber) {
     walk.add(stitch, :pull(row - first + 1, row_count - first, kind))
   }
 
-  walk.add(stitch, :needle)
+  // A twisted stitch on the needle has no strand above it, so either side would do.
+  if first == row_count {
+    walk.add(stitch, :hook(:front))
+    walk.add(stitch, :twist)
+  }
 }
 
 // Counting from the right, this many stitches are safe, and this many are mended with no waste.

@@ -1,6 +1,6 @@
 import ./column { Flaw }
 import ./pattern { Named, Pattern }
-import ./stitch { Face }
+import ./stitch { ColumnIndex, Face }
 import ./swatch { Mistake }
 
 // Does what a knitter would, knowing only the directions and what's in front of them. A move that's
@@ -34,7 +34,7 @@ test "the directions mend any knitting, with no run and no waste" (setup: Setup)
 }
 
 test "the directions mend nine mistakes of every kind and depth, on either side" {
-  (row, first_flaw) = (each(1..9), each(0..3))
+  (row, first_flaw) = (each(1..=9), each(0..3))
   mistakes = List.filled_by(column_count, column => Mistake {
     flaw: Flaw.all[(first_flaw + column) % 3],
     column,
@@ -59,6 +59,10 @@ test "each stitch's strands count from 1, and the hook goes in only for the next
   setup: Setup,
 ) {
   for stitch in 1..=column_count {
+    // A twisted stitch on the needle is hooked with no strand to pull. The next test has its steps.
+    mistake = setup.mistakes.first_where(it => it.column == column_of(stitch, setup.facing))
+    if mistake is some(it) and it.flaw == :twisted and it.row == 9 { continue }
+
     actions = of(Setup { ..setup, is_front_only: false })
       .filter(it => it.stitch == stitch and it.action != :twist)
       .map(it => it.action)
@@ -72,4 +76,29 @@ test "each stitch's strands count from 1, and the hook goes in only for the next
       }
     }
   }
+}
+
+test "a twisted stitch on the needle is only hooked, twisted and put back" (
+  pattern: Pattern,
+  facing: Face,
+  column: ColumnIndex,
+) {
+  setup = Setup { pattern, facing, mistakes: [Mistake { flaw: :twisted, column, row: 9 }] }
+  expect of(setup).map(it => it.action) == [:hook(:front), :twist, :needle]
+}
+
+test "a loop that's just off the needle is pinned first, and put back in its turn" {
+  mistakes: List<Mistake> = [
+    Mistake { flaw: :reversed, column: 1, row: 9 },
+    Mistake { flaw: :dropped, column: 4, row: 9 },
+  ]
+  expect of(Setup { pattern: Pattern(:stockinette), mistakes }).map(it => (it.stitch, it.action))
+    == [
+      (5, :pin),
+      (2, :release(1)),
+      (2, :hook(:front)),
+      (2, :pull(1, 1, :knit)),
+      (2, :needle),
+      (5, :needle),
+    ]
 }

@@ -53,9 +53,10 @@ pub fn Swatch.new(setup: Setup) -> Swatch {
   claim result.pattern == setup.pattern and result.facing == setup.facing
   claim result.is_front_only == setup.is_front_only
 
-  // Just the columns that were given a mistake differ from the pattern.
+  // Just the columns that were given a mistake differ from the pattern, or are off the needle.
   claim every at, column in result.columns {
-    (column.stitches != setup.pattern.column(at)) == setup.mistakes.any(it => it.column == at)
+    (column.stitches != setup.pattern.column(at) or column.hold != :needle)
+      == setup.mistakes.any(it => it.column == at)
   }
 
   // Each of those has the mistake that was asked for, in its row, and no other.
@@ -66,8 +67,9 @@ pub fn Swatch.new(setup: Setup) -> Swatch {
   }
 
   // Every loop is on the needle, unless it was dropped.
-  claim every column in result.columns {
-    column.hold == if column.stitches.size < stitch.row_count { Hold.nothing } else { Hold.needle }
+  claim every at, column in result.columns {
+    is_dropped = setup.mistakes.first_where(it => it.column == at)?.flaw == :dropped
+    column.hold == if is_dropped { Hold.nothing } else { Hold.needle }
   }
 
   // The learner isn't blamed for anything that happened before they picked it up.
