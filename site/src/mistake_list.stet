@@ -74,7 +74,7 @@ view Fields(edit mistake: Mistake, number: Int, facing: Face, is_only: Bool, on.
       <input
         type="range"
         aria-label="Rows below the needle"
-        min="1"
+        min="0"
         max={row_count - 2}
         value={@down}
         on.input={@mistake.row = own.row_at(value)}

@@ -49,3 +49,29 @@ test "a mistake at an edge brings the warning, even if it isn't the first" {
   tab.click("Rehearse it")
   expect tab.has_text(css(".brief"), "A real edge") == is_edge
 }
+
+test "a mistake begins 3 rows down, and can be set from 0 to 8" {
+  set_time_limit(120s)
+  tab = open_form()
+  slider = "Rows below the needle"
+  expect tab.value(slider) == "3"
+  expect tab.attribute(slider, "min") == "0" and tab.attribute(slider, "max") == "8"
+  for down in [0, 8] {
+    tab.type(slider, "{down}")
+    expect tab.has_text(css(".mistake"), "Rows below the needle: {down}")
+  }
+}
+
+test "a mistake on the needle can't share a column either, and brings the warning at an edge" {
+  set_time_limit(120s)
+  tab = open_form()
+  enter_mistakes(tab, [(5, "twisted", 0), (5, "dropped", 4)])
+  expect tab.has_text(css(".composer"), "Mistakes 1 and 2 share a column, at stitch 5.")
+  expect tab.is_disabled("Rehearse it")
+  tab.type(in_row("Mistake 1", "Stitches from the right"), "9")
+  expect tab.has_text(css(".composer"), "A real edge")
+  tab.click("Rehearse it")
+  expect tab.has_text(css(".brief"), "Stockinette, with 2 mistakes.")
+  tab.click("Your own mistake")
+  expect entered_mistakes(tab) == [(5, "dropped", 4), (9, "twisted", 0)]
+}

@@ -129,6 +129,26 @@ test "three mistakes in my own chart are mended from my right, once both loops a
   expect follow(tab, listed) == mended(4)
 }
 
+test "each kind of mistake in the row on the needle has its steps" {
+  set_time_limit(120s)
+  tab = steps.rehearse("1×1 rib", "right", [
+    (2, "twisted", 0), (4, "reversed", 0), (7, "dropped", 0),
+  ])
+  listed = listed_steps(tab)
+  expect listed == [
+    "Stitch 7: pin the dropped loop.",
+    "Stitch 2: hook the loop from the front.",
+    "Stitch 2: twist the loop open.",
+    "Stitch 2: put the loop onto the needle.",
+    "Stitch 4: release 1 row.",
+    "Stitch 4: hook the loop from the rear.",
+    "Stitch 4: pull strand 1 of 1 through as a purl.",
+    "Stitch 4: put the loop onto the needle.",
+    "Stitch 7: put the loop onto the needle.",
+  ]
+  expect follow(tab, listed) == mended(1)
+}
+
 test "with all nine stitches dropped, each is pinned before any is knitted up" {
   set_time_limit(400s)
   tab = open_form()

@@ -105,3 +105,13 @@ pub fn rehearse_own_chart(tab: BrowserTab, entries: [Entry]) {
   enter_mistakes(tab, entries)
   tab.click("Rehearse it")
 }
+
+// Describes knitting in a fresh form, and begins. `side` is "right" or "wrong".
+pub fn rehearse(pattern: Str, side: Str, entries: [Entry]) -> BrowserTab {
+  tab = open_form()
+  tab.type("Pattern", pattern)
+  tab.type("Facing me", "The {side} side")
+  enter_mistakes(tab, entries)
+  tab.click("Rehearse it")
+  tab
+}

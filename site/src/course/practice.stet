@@ -34,8 +34,15 @@ pub fn rehearsal(knitting: OwnKnitting) -> Exercise {
 pub fn summary(setup: Setup) -> Text {
   [only] =
     setup.mistakes else return "{setup.pattern.label()}, with {setup.mistakes.size} mistakes."
-  depth = own.rows_down(only.row).with_noun("row", "rows")
-  "{setup.pattern.label()}, with a {only.flaw.name} stitch {depth} below the needle."
+  "{setup.pattern.label()}, with a {only.flaw.name} stitch {whereabouts(only)}."
+}
+
+fn whereabouts(mistake: Mistake) -> Text {
+  match own.rows_down(mistake.row) {
+    0 if mistake.flaw == :dropped => "just off the needle"
+    0 => "on the needle"
+    down => "{down.with_noun("row", "rows")} below the needle"
+  }
 }
 
 // The same seed always gives the same swatch, so that a link to it can be shared.

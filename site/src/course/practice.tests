@@ -11,6 +11,23 @@ test "a mystery swatch has as many faulty columns as its brief says" (seed: Int)
   expect 1 <= faulty <= 3 and exercise.brief.contains("it has {faulty} mistake")
 }
 
+test "a mystery has no mistake in the row on the needle" (seed: Int) {
+  expect mystery(seed).setup.mistakes.all(it => it.row < 9)
+}
+
+fn summary_of(flaw: Flaw, down: own.RowsDown) -> Text {
+  mistake = Mistake { flaw, column: 4, row: own.row_at(down) }
+  summary(Setup { pattern: Pattern(:garter), mistakes: [mistake] })
+}
+
+test summary_of {
+  :twisted, 0  => "Garter stitch, with a twisted stitch on the needle."
+  :reversed, 0 => "Garter stitch, with a reversed stitch on the needle."
+  :dropped, 0  => "Garter stitch, with a dropped stitch just off the needle."
+  :dropped, 1  => "Garter stitch, with a dropped stitch 1 row below the needle."
+  :twisted, 8  => "Garter stitch, with a twisted stitch 8 rows below the needle."
+}
+
 // A mystery in words, with its rows and columns numbered as the page does.
 fn described(seed: Int) -> Text {
   setup = mystery(seed).setup
