@@ -72,6 +72,8 @@ test "a loop that's just off the needle has no ladder, and runs if the work is t
   expect loose_rows(tab) == "10" and top_row(tab).0 == "loose strand"
   click_each(tab, ["Hook from the rear", "Pull row 10", "Onto the needle"])
   expect checked(tab) == one_wasted(5)
+  expect tab.texts(css(".findings span"))
+    == ["It went 1 row lower than it had to. It ran 1 row for want of a pin."]
 }
 
 test "on the wrong side, the coach mends a stitch on the needle along with a ladder" {

@@ -13,8 +13,9 @@ pub type MistakeRow = Int where 1 <= it < row_count
 pub type Column {
   pub readonly stitches: List<Stitch>,
   pub readonly hold: Hold,
-  // The chain as the learner found it.
+  // The chain as the learner found it, and whether its loop was off the needle then.
   pub readonly original: List<Stitch>,
+  pub readonly was_dropped: Bool = false,
   // The fewest stitches that the chain has had since then.
   pub readonly lowest: Int,
   // How many times a stitch has come undone, and how many of those were a loose loop running.
@@ -56,8 +57,9 @@ pub fn Column.with_mistake(wanted: [Stitch], flaw: Flaw, row: MistakeRow) -> Col
     :reversed => stitches[row].kind = wanted[row].kind.opposite()
   }
 
-  hold: Hold = if flaw == :dropped { :nothing } else { :needle }
-  Column { stitches, hold, original: stitches, lowest: stitches.size }
+  was_dropped = flaw == :dropped
+  hold: Hold = if was_dropped { :nothing } else { :needle }
+  Column { stitches, hold, original: stitches, was_dropped, lowest: stitches.size }
 }
 
 spec fn is_whole(stitches: [Stitch]) -> Bool {

@@ -69,7 +69,8 @@ pub fn Swatch.new(setup: Setup) -> Swatch {
   // Every loop is on the needle, unless it was dropped.
   claim every at, column in result.columns {
     is_dropped = setup.mistakes.first_where(it => it.column == at)?.flaw == :dropped
-    column.hold == if is_dropped { Hold.nothing } else { Hold.needle }
+    column.was_dropped == is_dropped
+      and column.hold == if is_dropped { Hold.nothing } else { Hold.needle }
   }
 
   // The learner isn't blamed for anything that happened before they picked it up.
@@ -227,6 +228,7 @@ pub fn Swatch.make(edit self, move: Move, at: ColumnIndex) {
     lost = max(before.stitches.size - @columns[other].stitches.size, 0)
     @columns[other].unraveled == before.unraveled + lost
       and @columns[other].original == before.original
+      and @columns[other].was_dropped == before.was_dropped
       and @columns[other].lowest == min(before.lowest, @columns[other].stitches.size)
   }
 

@@ -96,7 +96,7 @@ fn about_unraveling(swatch: Swatch, at: ColumnIndex) -> Finding? {
 
   column = swatch.columns[at]
   var reasons = List<Text>()
-  if column.original == swatch.pattern.column(at) {
+  if column.original == swatch.pattern.column(at) and not column.was_dropped {
     reasons.push("There was nothing wrong with it.")
   } else if undone.too_deep > 0 {
     reasons.push("It went {undone.too_deep.with_noun("row", "rows")} lower than it had to.")

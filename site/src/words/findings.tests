@@ -1,5 +1,6 @@
 import ../rules/coach
-import ../rules/helpers { botched, worked }
+import ../rules/column { Flaw }
+import ../rules/helpers { botched, middle, worked }
 import ../rules/pattern { Pattern }
 import ../rules/stitch { Face, row_count }
 import ../rules/swatch { Move, Setup }
@@ -29,6 +30,16 @@ test "unnecessary unraveling is explained by its cause" {
     "It went 2 rows lower than it had to. 1 stitch that you’d hooked up came out again. "
       + "It ran 2 rows for want of a pin.",
   ]
+}
+
+test "a column that had a mistake, in any row, is never said to have had nothing wrong" {
+  (flaw, row) = (each(Flaw.all), each(1..=9))
+  var swatch = worked(:rib, flaw, row, [])
+  while swatch.columns[middle].can_unravel() { swatch.make(:release, middle) }
+  depth = if flaw == :reversed { row - 1 } else { row }
+  reasons = of(swatch).filter(it => not it.is_fault).map(it => it.detail)
+  expect reasons.size == min(depth, 1)
+  expect reasons.all(it => it == "It went {depth.with_noun("row", "rows")} lower than it had to.")
 }
 
 test "a fault is listed exactly when the repair fails" (
