@@ -1,5 +1,5 @@
 import test_tabs { BrowserTab, css, open_tab }
-import ./steps { click_each, enter_mistakes, open_form }
+import ./steps { Entry, click_each, enter_mistakes, open_form }
 
 with test_tabs
 
@@ -200,6 +200,28 @@ test "copied or printed, the steps give the side and the edge warning, and nothi
   }
 
   expect tab.texts(css("h1, h2, button, .commentary, .toast")) == [offer]
+}
+
+test "on the wrong side, the introduction ends with each stitch's column, shown, copied or printed" {
+  set_time_limit(240s)
+  (one, two): (List<Entry>, List<Entry>) =
+    ([(3, "reversed", 3)], [(3, "reversed", 3), (1, "dropped", 2)])
+  (side, entries, ending) = each(
+    ("wrong", one, "as you see them. On the swatch, stitch 3 is column 7."),
+    (
+      "wrong",
+      two,
+      "as you see them. On the swatch, stitch 1 is column 9, and stitch 3 is column 7.",
+    ),
+    ("right", two, "as you see them."),
+  )
+  tab = steps.rehearse("Garter stitch", side, entries)
+  click_each(tab, [offer, "Copy"])
+  expect tab.copied() is some(copied) and copied.lines()[2].ends_with(ending)
+  for is_printing in [false, true] {
+    tab.set_printing(is_printing)
+    expect tab.texts(css(".worksheet p"))[0].ends_with(ending)
+  }
 }
 
 test "lessons and mysteries offer no steps" {

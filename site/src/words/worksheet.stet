@@ -2,6 +2,8 @@
 import ../course/own { OwnKnitting }
 import ../course/practice
 import ../rules/directions
+import ../rules/stitch { number_of }
+import ../rules/swatch { Setup }
 import ../rules/walkthrough { Direction }
 
 pub const title = "Steps for my needles"
@@ -13,10 +15,22 @@ pub fn of(knitting: OwnKnitting) -> Worksheet {
   Worksheet {
     introduction: "{practice.summary(setup)} Hold the work with the {setup.facing.label} facing you, "
       + "and don’t turn it. Count stitches from your right, dropped ones included, and strands from "
-      + "the lowest. Knit and purl are as you see them.",
+      + "the lowest. Knit and purl are as you see them.{columns_on_the_swatch(setup)}",
     warning: practice.warning_for(setup),
     steps: directions.of(setup).map(sentence),
   }
+}
+
+// The swatch numbers its columns from the right edge of the right side, so on the wrong side they
+// run the other way from the stitches.
+fn columns_on_the_swatch(setup: Setup) -> Text {
+  if setup.facing == :right { return "" }
+  pairs = setup.mistakes
+    .sorted_by(it => number_of(it.column, setup.facing))
+    .map(it => "stitch {number_of(it.column, setup.facing)} is column {it.column + 1}")
+  last = pairs.size - 1
+  listed = if last == 0 { pairs[0] } else { "{pairs[..last].join(", ")}, and {pairs[last]}" }
+  " On the swatch, {listed}."
 }
 
 fn sentence(direction: Direction) -> Text {
