@@ -1,5 +1,6 @@
 // Mistakes in the row on the needle, from the form to the debrief.
-import test_tabs { BrowserTab, css }
+import test_tabs { BrowserTab, css, wait }
+import ./picture/plies
 import ./steps { click_each, loose_rows, rehearse }
 
 with test_tabs
@@ -26,6 +27,31 @@ fn one_wasted(column: Int) -> List<Text> {
     "1 (0 needed)",
     "Unnecessary unraveling in column {column}",
   ]
+}
+
+// The yarn of row 10 of a column, in each layer of a picture.
+fn top_yarn(tab: BrowserTab, picture: Str, column: Int) -> List<Text?> {
+  List.filled_by(plies.layer_count, layer => {
+    yarn = css("{picture} .depth-{layer} .dye-10.column-{column} .body")
+    if tab.count(yarn) > 0 { tab.attribute(yarn, "d") } else { none }
+  })
+}
+
+test "the preview shows each kind of mistake in row 10, as the rehearsal then does" {
+  set_time_limit(120s)
+  tab = steps.open_form()
+  tab.type("Facing me", each("The right side", "The wrong side"))
+  var previewed = List<List<Text?>>()
+  for (flaw, down) in [("twisted", 3), ("twisted", 0), ("reversed", 0), ("dropped", 0)] {
+    steps.enter_mistakes(tab, [(5, flaw, down)])
+    yarn = top_yarn(tab, ".preview", 5)
+    expect not previewed.has(yarn)
+    previewed.push(yarn)
+  }
+
+  tab.click("Rehearse it")
+  wait(1s)
+  expect top_yarn(tab, ".stage", 5) == previewed.last()
 }
 
 test "a reversed stitch on the needle has to come out" {

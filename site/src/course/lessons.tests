@@ -28,3 +28,5 @@ expect faults_in(8) == [
   "Twisted stitch in column 5, row 6",
   "Loose strands in column 8, rows 5 to 10",
 ]
+
+expect all.all(lesson => lesson.setup.mistakes.all(it => it.row < 9))

@@ -23,8 +23,16 @@ test "a purl pushes the head of the loop below it to the front, and turning the 
 }
 
 test "only a twisted stitch has crossed legs" {
-  swatch = worked(each(Named.all), :twisted, 5, [])
-  expect stitch.rows_where(row => points(swatch, row)[2].x > points(swatch, row)[10].x) == [5]
+  twisted = each(5, 9)
+  swatch = worked(each(Named.all), :twisted, twisted, [])
+  expect stitch.rows_where(row => points(swatch, row)[2].x > points(swatch, row)[10].x) == [twisted]
+}
+
+test "a loop that has just slid off hangs below the top of the needle, and has no ladder" {
+  swatch = worked(each(Named.all), :dropped, 9, [])
+  expect crown_of(swatch, 9).y >= layout.needle_y
+    and points(swatch, 9, at: 3)[6].y < layout.needle_y
+  expect stitch.rows_where(row => points(swatch, row)[0].y != row_y(row) + sinker_drop).is_empty()
 }
 
 test "strands that were used out of order change places and are pinched, on both faces" {
