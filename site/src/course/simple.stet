@@ -44,4 +44,8 @@ pub proof fn names_differ(one: OwnKnitting, other: OwnKnitting) {
   claim if name_of(one) returns name and name_of(other) returns other_name {
     (name == other_name) == (one == other)
   }
+
+  // A code reads back as its own knitting, so no two share one.
+  code.only_the_whole_code_reads_back(one, "")
+  code.only_the_whole_code_reads_back(other, "")
 }

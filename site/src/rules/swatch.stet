@@ -86,6 +86,20 @@ pub fn Swatch.new(setup: Setup) -> Swatch {
   }
 }
 
+// A mistake in the row on the needle leaves the rows below it, and every other column, as they'd be
+// without it. It may come anywhere in the list of mistakes.
+pub proof fn top_row_mistake_spoils_nothing_else(one: Setup, without: Setup, at: ColumnIndex) {
+  spec top = stitch.row_count - 1
+
+  require one.mistakes.first_where(it => it.column == at)?.row == top
+  require without == Setup { ..one, mistakes: one.mistakes.filter(it => it.column != at) }
+
+  claim every other, column in Swatch(one).columns {
+    plain = Swatch(without).columns[other]
+    if other == at { column.stitches[..top] == plain.stitches[..top] } else { column == plain }
+  }
+}
+
 spec fn has_only(mistake: Mistake, chain: [Stitch], wanted: [Stitch]) -> Bool {
   height = if mistake.flaw == :dropped { mistake.row + 1 } else { wanted.size }
   chain.size == height and every row, made in chain {
