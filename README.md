@@ -110,7 +110,9 @@ These hold for every swatch and every series of moves.
 
 **Moves** (rules/swatch.stet, column.stet and stitch.stet)
 
-- A fresh swatch has just the mistakes that were asked for, at most one to a column.
+- A fresh swatch has just the mistakes that were asked for, at most one to a column, and just the dropped
+  loops are off the needle. A mistake in row 10 leaves the stitches below it, and every other column, as
+  they'd be without it.
 - A row's strand never makes two stitches in one column. A pull adds one untwisted stitch, made of the
   chosen strand, and a release undoes just the top one. A twist changes only the live loop's twist.
   Going onto the hook, a pin or the needle changes no stitch.
@@ -165,8 +167,8 @@ These hold for every swatch and every series of moves.
 - For any chart, side and mistakes, following the steps passes, with every loop on the needle, no move
   refused, no loop running and no stitch wasted. Each pull takes the lowest loose strand, and makes the
   knit or purl that it names. No step can turn the work.
-- Their order, that "1 of 4" starts at 1, their words, and that stitches are counted from the right
-  edge for the side that's facing, are only tested.
+- Their order, that "1 of 4" starts at 1, their words, that stitches are counted from the right edge for
+  the side that's facing, and the sentence that matches stitches to columns, are only tested.
 
 **Undo, saving and ticks** (course/attempt.stet, bench.stet, workbag.stet and app.stet)
 
@@ -202,8 +204,10 @@ The proofs are about calls that return. That the page never panics is only teste
   swatches whose every column is botched. Where only the front is allowed, they also try botched
   columns, and series of three moves.
 - That the seven patterns are the ones that their names say, and each lesson's mistakes.
+- That lessons and mysteries have no mistake in row 10, and that the debrief never says "There was nothing
+  wrong with it" of a column that had a mistake.
 - That old links open the same swatches. The tests try all 1,080 of the first rehearsals, and compare
-  2,005 mysteries with what the earlier page made of them.
+  2,005 mysteries with what the earlier page made of them. They also fix each mistake's letter in a code.
 - That the steps print whole, in black on white. test/steps_print.py reads a PDF of the longest list.
 - That the yarn shows each purl, twist, skipped strand and change of order. The tests measure every
   stitch of generated botched swatches, in each pattern and generated charts, on both faces.
