@@ -121,6 +121,7 @@ fn replay(setup: Setup, steps: [Step]) -> Swatch {
 
   var piece = Swatch(setup)
   for done, step in steps {
+    // The swatch is what the steps so far make of a fresh one.
     invariant piece == outcome(setup, steps[..done])
 
     piece = after_step(piece, step, setup)
