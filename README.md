@@ -106,7 +106,12 @@ These are the page's choices.
 
 ## What's proved
 
-These hold for every swatch and every series of moves.
+These hold for every swatch and every series of moves. They're about the page's swatch and not real
+yarn, whose edges are mended differently. Three things that they all rely on are only tested:
+
+- That the page shows what the rules work out, and that each button and key does what it says.
+- That the pattern's stitches are the chart's, with a purl for each dot and a knit for each blank.
+- That the page never stops with an internal error.
 
 **Moves** (rules/swatch.stet, column.stet and stitch.stet)
 
@@ -120,9 +125,9 @@ These hold for every swatch and every series of moves.
   after a release or once the hook has left. Nothing else changes what holds it.
 - A stitch is a knit on one face exactly when it's a purl on the other. A pull from the front makes a
   knit on the face in view, and one from the rear makes a purl.
-- Turning the work never changes which stitch a hook that stays in its loop will make on the right
-  side, and nor does any move but putting it in again. Where only the front is allowed, every pull
-  makes a knit on the face in view.
+- Once the hook is in a loop, only putting it in again changes which stitch it will make on the right
+  side. Turning the work doesn't. Where only the front is allowed, every pull makes a knit on the face
+  in view.
 - A loose loop above the cast-on runs one row exactly when the work is turned, or another column is
   released or pulled. Neither turning nor work elsewhere changes a secured column.
 - A move is refused only if it's impossible, isn't allowed in the lesson, or would change nothing. So
@@ -136,15 +141,16 @@ These hold for every swatch and every series of moves.
 - If two strands are used in the wrong order, or one is passed over, those rows are judged faulty and
   the repair doesn't pass. Each faulty row is given the right kind of fault.
 - Every stitch that comes undone is counted once, and any beyond those "needed" count as unnecessary.
-  No repair can pass by undoing fewer than were needed.
+  No repair can pass by undoing fewer than were needed. Where the hook may go in from either side, that
+  many is enough.
 - The note "Move it to the needle" is chosen exactly when a loop is pinned and its column equals the
-  pattern's. That the debrief shows it, and the other note's words, are only tested.
+  pattern's. The debrief's other findings are only tested.
 
 **The picture and the read-out** (picture/shape.stet and words/readout.stet)
 
-- On either face, a row is given the shape of the pattern's stitch exactly when it has no fault. A
-  stitch's shape has its kind and its twist, and is strained exactly when it's out of order. The proof
-  stops at that description. The height of each loop, and turning shapes into yarn, are only tested.
+- On either face, the shape chosen for a row is the pattern's stitch exactly when the row has no fault.
+  The shape shows knit or purl and any twist, and is puckered exactly when the stitch is out of order.
+  Drawing that shape as yarn, at the right height, is only tested.
 - On either face, a row is read out as the pattern's stitch exactly when it has no fault. It's read out
   as a skipped strand, a loose strand or out of order exactly when the verdict says so. The words for
   a twisted or reversed stitch are only tested.
@@ -154,9 +160,10 @@ These hold for every swatch and every series of moves.
 **Your own knitting** (rules/pattern.stet, and course/own.stet, code.stet, simple.stet and practice.stet)
 
 - Swapping a square, row or column of a chart changes those squares and no others.
-- A description is refused exactly when it has no mistake, or two in a column. Otherwise its chart,
-  side and mistakes reach the swatch with none lost, moved or added. The edge warning is chosen exactly
-  when a mistake is in column 1 or 9.
+- A description is refused exactly when it has no mistake, or two in a column. Otherwise its chart and
+  side are kept, and no mistake is lost, moved or added. That "Rows below the needle" and "Stitches from
+  the right" put a mistake in the right row and column to begin with is only tested.
+- For your own knitting, the edge warning is chosen exactly when a mistake is in column 1 or 9.
 - The code in a rehearsal's link reads back as exactly that knitting, and anything shorter reads as
   nothing. Getting the code into and out of the address is only tested.
 - Two rehearsals' repairs are saved under the same name exactly when they have the same chart, side and
@@ -172,34 +179,31 @@ These hold for every swatch and every series of moves.
 
 **Undo, saving and ticks** (course/attempt.stet, bench.stet, workbag.stet and app.stet)
 
-- An attempt makes each move in the chosen column, by the rules above. Choosing a column, checking and
-  going back to work leave the swatch and its Undo history alone.
-- The swatch is always what the attempt's steps make of a fresh one. Undo takes off just the last
-  step, however many there are, so it brings back the whole swatch as it was before that move or
-  Start over, counts included.
-- Every move, Undo and Start over, in whichever handler, is followed by a write to the tab's storage,
-  which the browser may refuse. An attempt that's picked up from its steps has the same swatch. That
-  the write holds the latest steps, and that they're found again under the right exercise, are only
-  tested.
-- A check awards the attempt's lesson exactly when the repair passes. No handler records a pass that a
-  check hasn't just awarded, and nothing is stored except by recording a pass or saving a repair.
-  Saving a repair writes only that exercise's key in the tab's own storage, so it can't give a tick
-  or take one away. That each button calls the right method, and that recording a pass adds just its
-  own tick and shows it, are only tested. These proofs about handlers rely on Stet's experimental model
-  of a page.
+- Each move is made in the chosen column, by the rules above. Choosing a column, checking and going back
+  to work leave the swatch and its Undo history alone.
+- Undo takes back just the last move or Start over, however many came before. It brings back the whole
+  swatch as it was, with its counts of stitches undone.
+- After every move, Undo and Start over, the page asks the browser to save, which it may refuse. Replaying
+  a repair's moves gives the same swatch. That the latest moves are the ones saved, and that they come
+  back under the right exercise, isn't proved. It's tested, but fails after some uses of Back (REVIEWS.md).
+- A check earns a tick exactly when a lesson's repair passes, and no tick is recorded unless a check has
+  just earned it. That the tick is then recorded and shown, for the lesson that's open and no other, is
+  only tested.
+- Saving a repair can't give a tick or take one away. The page's own code stores only ticks and repairs.
+
+The proofs about when the page saves or ticks rely on Stet's experimental model of a page.
 
 **The coach** (rules/coach.stet)
 
 - The coach has no more advice exactly when every column matches and is on the needle.
-- It never advises a move that would be refused or would make a loop run, a release in a faultless
-  chain, or a pull that doesn't make the pattern's next stitch. Nor does it advise twisting an open
+- It never advises a move that would be refused or would make a loop run, a release in a column with no
+  wrong stitch, or a pull that doesn't make the pattern's next stitch. Nor does it advise twisting an open
   loop, putting an unmended column on the needle, or taking the hook out of another column.
-
-The proofs are about calls that return. That the page never panics is only tested.
+- That following it ends in a pass, and wastes no stitch, is only tested.
 
 ## What's only tested
 
-- That the number "needed" is enough, and that the coach reaches a pass from any mess. The tests try
+- That the coach reaches a pass from any mess, and that "needed" is enough in lesson 5. The tests try
   each kind of mistake in each row of one column of each pattern, generated swatches and moves, and
   swatches whose every column is botched. Where only the front is allowed, they also try botched
   columns, and series of three moves.
