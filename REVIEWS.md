@@ -63,3 +63,48 @@ These may be deliberate, but each could hurt someone. I saw each of them.
   and the fit on a phone of 390 by 800.
 
 I didn't try another browser, a screen reader or printing.
+
+## 2027-01-08, a second look, of 60b10e4
+
+The code is the same as above, so those two bugs still stand. I looked where that review didn't, in
+Chromium 156, and found no new bug. Phones were emulated.
+
+### For the owner to decide
+
+I saw each of these. None breaks a rule in SPEC.md or README.md, but each could hurt someone.
+
+- **On a phone, scrolling the form can change a mistake.** At 390 by 800, open "Your own mistake", and
+  swipe up toward "Rehearse it" with a finger that lands near the right end of "Rows below the needle".
+  The form scrolls, and 3 becomes 7. Unless that's noticed, the link and the steps are for other
+  knitting. "Stitches from the right" went from 5 to 2 in the same way. A plain slider does this too, but
+  these span the form, and have to be scrolled past. Should a swipe leave them alone?
+- **A double click on a mistake's bin removes two mistakes.** Enter mistakes at stitches 2, 4 and 6, and
+  double-click the first one's bin. Only stitch 6 is left, and the form has no Undo. Should it remove one?
+- **One arrow key on "Pattern" wipes a chart that was entered by hand.** Swap row 3 and column 2, put the
+  focus on "Pattern", and press the down arrow. The chart is plain stockinette, and neither the up arrow
+  nor Ctrl+Z brings it back. Should "Your chart" stay in the list?
+- **A mystery's link that's cut short opens another mystery, with no notice.** `?mystery=482913` has a
+  reversed stitch, and `?mystery=48291` has a dropped and a twisted one. So two members could discuss
+  different swatches. README.md promises the notice only for a rehearsal's link. Should new mystery
+  links get it too?
+- **With large text on a phone, the tools' labels run into each other.** At 390 wide, they fit when the
+  browser's font size is 18, and spill out of their buttons at 20. At 24, "From the front" and "From the
+  rear" overlap, and the page scrolls sideways. Should they wrap?
+
+### Tried, and found right
+
+- The steps printed to PDF, and looked at: 180 steps from a dialog that was scrolled, and 16 from a phone
+  in dark colors. The real clipboard had the same 16, with the side facing and the edge warning.
+- The site in a subfolder, with and without `index.html`: copied links, lesson links and the form.
+- 37 runs of 150 fast random presses, which mixed moves, Undo, dialogs, other lessons and Back within the
+  page. None gave an error. After each, a reload gave the same yarn, tools, debrief and number of ticks.
+- Ticks: earning one after Back to an older visit loses none, and a damaged record doesn't stop a new one.
+- Cases 2 to 5 of TICKET.md, for their verdicts and figures.
+- Double clicks and taps on the tools, on the debrief's "Start over" and "Keep working", and on "Rehearse
+  it". Keys after the focused button is disabled, with Caps Lock, and on the number pad.
+- Turning, Undo, pinning and changing column in the middle of a drag, and letting go outside the window.
+- Ten window sizes from 320 to 1920 wide, none of which scrolls sideways, and both high-contrast schemes.
+- The names that the bench gives a screen reader, and a phone with its processor slowed six times, where
+  the slowest press that I timed, opening the form, took under two seconds.
+
+I didn't try another browser, a real phone or a real screen reader.
