@@ -2,6 +2,10 @@
 import fcntl, functools, http.server, json, os, shutil, signal, subprocess, sys, tempfile, threading
 
 
+class Refused(Exception):
+    """Chromium couldn't make a call, as when its page is just being replaced."""
+
+
 class Browser:
     """Talks to Chromium over its debugging pipe, which is on descriptors 3 and 4."""
 
@@ -27,6 +31,8 @@ class Browser:
         os.write(self.commands, json.dumps(command).encode() + b"\0")
         while "id" not in (reply := self.next_message()):
             pass
+        if "error" in reply:
+            raise Refused(method, reply["error"])
         return reply["result"]
 
     def open(self, url, media):
