@@ -4,13 +4,22 @@
 A page test loads the page afresh each time. Chromium keeps the pages that were left, and shows them
 again as they were.
 """
-import contextlib, sys, time
+import contextlib, random, sys, time
 
 sys.dont_write_bytecode = True
 import chromium
 
 # Chromium starts another process for the page after a visit here, as it does after any other site.
 OTHER_SITE = "data:text/html,elsewhere"
+
+# Each query, and the exercise that it opens.
+EXERCISES = {
+    "": "lesson",
+    "?lesson=1": "lesson",
+    "?pattern=rib&stitch=twisted&column=5&down=2": "rehearsal",
+    "?knitting=0000vv0000000vvf000000vv0000": "rehearsal",
+    "?mystery=7": "mystery",
+}
 
 HAS_ARRIVED = """now =>
   window.left != now + location.href && document.readyState == "complete" && !document.hidden"""
@@ -110,10 +119,56 @@ def forward_to_a_later_visit(browser, lesson, other):
     yield from tab.differs("After an Undo", 6, "on the hook")
 
 
+def wander(tab, site, rng):
+    """Goes somewhere else in any way at all, and gives the address that it has come to."""
+    entries, at = tab.history()
+    here = entries[at]["url"]
+    # The first entry is the blank tab.
+    others = [to - at for to, entry in enumerate(entries) if to > 0 and entry["url"] != here]
+    way = rng.choice(["type", "type", "history", "history", "history", "link", "reload"])
+    if way == "history" and others:
+        tab.go(rng.choice(sorted(others, key=abs)[:3]))
+    elif way == "link" and here.startswith(site) and not here.endswith("lesson=1"):
+        tab.navigate("Runtime.evaluate", expression="document.querySelector('.lesson').click()")
+    elif way == "reload":
+        tab.reload()
+    else:
+        addresses = [site + query for query in EXERCISES] + [OTHER_SITE] * 2
+        tab.visit(rng.choice([url for url in addresses if url != here]))
+    entries, at = tab.history()
+    return entries[at]["url"]
+
+
+def any_way_back(browser, site, seed):
+    """The model is a list for each exercise, of how column 5 has looked after each move."""
+    rng, looks = random.Random(seed), {}
+    tab = Tab(browser, site)
+    for stop in range(30):
+        url = wander(tab, site, rng)
+        if url == OTHER_SITE:
+            continue
+        found = tab.column_5()
+        left = looks.setdefault(EXERCISES[url.removeprefix(site)], [found])
+        if found == left[-1] and len(left) > 1 and rng.random() < 0.3:
+            tab.press("Undo")
+            left.pop()
+            found = tab.column_5()
+        if found != left[-1]:
+            yield f"At stop {stop} of walk {seed}, {url} has {found}, and not {left[-1]}"
+            return
+        # The hook or the pin changes where the loop is, and a turn changes every stitch.
+        tab.press("Pin the loop" if "on the hook" in found[1] else "Hook from the front")
+        left.append(tab.column_5())
+        tab.press("Turn the work")
+        left.append(tab.column_5())
+
+
 def faults(browser, site):
     for other in (site + "?lesson=2", OTHER_SITE):
         yield from back_to_an_earlier_visit(browser, site + "?lesson=1", other)
         yield from forward_to_a_later_visit(browser, site + "?lesson=1", other)
+    for seed in range(2):
+        yield from any_way_back(browser, site, seed)
 
 
 chromium.check(faults)
