@@ -17,7 +17,7 @@ no server. These commands need Node 22.15 or later.
     stet run --watch    # serves the page
     stet prove          # proves the claims
     stet test           # runs the tests, a few of them in Chromium
-    stet test --scripts # also checks the marks' contrast and the printout, which needs Python 3.10
+    stet test --scripts # also checks Back, the marks' contrast and the printout, with Python 3.10
     stet release        # writes the site to site/dist
 
 ## The rules
@@ -30,6 +30,8 @@ no server. These commands need Node 22.15 or later.
 - A rehearsal's link opens exactly the knitting that was described.
 - Every link that the page has ever given out opens the same swatch as it did, mysteries included.
 - A mistake 0 rows down leaves rows 1 to 9 of its column, and every other column, as they'd be without it.
+- While the browser stores your repairs, coming back to an exercise never shows an older one than you
+  left, and never saves one over it.
 
 SPEC.md leaves the rest open. The owner has settled these.
 
@@ -80,9 +82,9 @@ These are the page's choices.
 - The debrief lists unsecured loops first, by column. Then come each column's faults, by their lowest
   row, and last the notes that aren't faults.
 - Undo reaches back to the first move, and takes back Start over too.
-- After a reload, or on coming back to an exercise in the same tab, its repair is as you left it, with
-  no column chosen. A new tab starts afresh. If the browser won't store the repair, the page says
-  nothing, and a reload loses what wasn't stored.
+- After a reload, or however you come back to an exercise in the same tab, it has its latest repair and
+  all of its Undo, with no column chosen. If Back or Forward shows a page that the browser had kept, and
+  its repair is still the latest, it's just as you left it. A new tab starts afresh.
 - A repair that was saved when the moves had other effects is dropped. Ticks are kept.
 - Dragging the live loop down releases each loop that the pointer passes, and nothing for a skipped row.
 - Columns 1 and 9 ladder like the rest. So for a mistake there, the form and the rehearsal warn that a
@@ -103,6 +105,13 @@ These are the page's choices.
 - On a narrow screen, what the chosen column should be is also shown down the swatch's right edge.
 - Mysteries use only the first five patterns, and not 1×1 or 2×2 rib, so that their links still hold.
 - A lesson is ticked when you check a repair of it that passes, and then stays ticked.
+
+## Limits
+
+- If the browser won't store a repair, the page says nothing, and a reload loses what wasn't stored.
+- Chromium can still hand the page an old repair in one case. You go from here to some other page of the
+  same host, then to another site, then here again, and work on. Then you go Back through them all.
+  That other page keeps Chromium's old copy of the tab's storage alive, and this one can't tell.
 
 ## What's proved
 
@@ -185,7 +194,7 @@ yarn, whose edges are mended differently. Three things that they all rely on are
   swatch as it was, with its counts of stitches undone.
 - After every move, Undo and Start over, the page asks the browser to save, which it may refuse. Replaying
   a repair's moves gives the same swatch. That the latest moves are the ones saved, and that they come
-  back under the right exercise, isn't proved. It's tested, but fails after some uses of Back (REVIEWS.md).
+  back under the right exercise, is only tested.
 - A check earns a tick exactly when a lesson's repair passes, and no tick is recorded unless a check has
   just earned it. That the tick is then recorded and shown, for the lesson that's open and no other, is
   only tested.
@@ -212,6 +221,8 @@ The proofs about when the page saves or ticks rely on Stet's experimental model 
   wrong with it" of a column that had a mistake.
 - That old links open the same swatches. The tests try all 1,080 of the first rehearsals, and compare
   2,005 mysteries with what the earlier page made of them. They also fix each mistake's letter in a code.
+- That Back and Forward find the latest repair. test/coming_back.py takes random walks through Chromium's
+  history, by way of another site too.
 - That the steps print whole, in black on white. test/steps_print.py reads a PDF of the longest list.
 - That the yarn shows each purl, twist, skipped strand and change of order. The tests measure every
   stitch of generated botched swatches, in each pattern and generated charts, on both faces.

@@ -119,6 +119,30 @@ def forward_to_a_later_visit(browser, lesson, other):
     yield from tab.differs("After an Undo", 6, "on the hook")
 
 
+def back_to_a_page_that_was_told_nothing(browser, lesson, other):
+    """A browser needn't throw a kept page away for a message."""
+    tab = Tab(browser, lesson)
+    browser.run("() => { window.isKept = true }")
+    tab.visit(other, lesson)
+    browser.run("() => { BroadcastChannel.prototype.postMessage = () => {} }")
+    tab.press("Column 5", "Hook from the front", "Pull row 7")
+    tab.go(-1, -1)
+    if not browser.run("() => window.isKept"):
+        yield "Chromium didn't keep the page, so this script tests nothing"
+    yield from tab.differs("On a page that was told nothing", 7, "on the hook")
+
+
+def back_to_a_repair_that_was_not_stored(browser, lesson):
+    tab = Tab(browser, lesson)
+    browser.run("() => { Storage.prototype.setItem = () => { throw new Error('full') } }")
+    tab.press("Column 5", "Hook from the front", "Pull row 7")
+    tab.visit(OTHER_SITE)
+    tab.go(-1)
+    # Nothing has changed, so the column is still chosen.
+    tab.press("Pull row 8")
+    yield from tab.differs("With storage full", 8, "on the hook")
+
+
 def wander(tab, site, rng):
     """Goes somewhere else in any way at all, and gives the address that it has come to."""
     entries, at = tab.history()
@@ -164,9 +188,12 @@ def any_way_back(browser, site, seed):
 
 
 def faults(browser, site):
-    for other in (site + "?lesson=2", OTHER_SITE):
-        yield from back_to_an_earlier_visit(browser, site + "?lesson=1", other)
-        yield from forward_to_a_later_visit(browser, site + "?lesson=1", other)
+    lesson, other_lesson = site + "?lesson=1", site + "?lesson=2"
+    for other in (other_lesson, OTHER_SITE):
+        yield from back_to_an_earlier_visit(browser, lesson, other)
+        yield from forward_to_a_later_visit(browser, lesson, other)
+    yield from back_to_a_page_that_was_told_nothing(browser, lesson, other_lesson)
+    yield from back_to_a_repair_that_was_not_stored(browser, lesson)
     for seed in range(2):
         yield from any_way_back(browser, site, seed)
 

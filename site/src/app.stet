@@ -13,7 +13,10 @@ import ./progress
 import ./reading { Reading }
 import ./stage { Commentary, Stage }
 import ./toolbox { Toolbox }
+import ./visits { BrowserVisits, Visits }
 import ./workbag
+
+with Visits = BrowserVisits {}
 
 const config = site.Config { base: "./" }
 

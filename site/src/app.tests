@@ -1,7 +1,8 @@
 import test_tabs { css, open_tab }
 import ./steps { click_each }
+import ./visits { OnlyVisit, Visits }
 
-with test_tabs
+with test_tabs, Visits = OnlyVisit {}
 
 test "the page fits a phone, with the swatch and its tools on one screen" {
   set_time_limit(120s)

@@ -19,6 +19,16 @@ pub live is_as_found = @current.is_as_found()
 task follow_the_address {
   restart on address.exercise_name
 
+  pick_up()
+
+  // Back and Forward can show this page again as it was, when another visit has done more since.
+  loop {
+    await Window.wait_for(["pageshow"])
+    if workbag.steps_of(address.exercise_name) != @current.steps { pick_up() }
+  }
+}
+
+fn pick_up() {
   @current = open_exercise()
   @remark = if @is_as_found { remarks.opening } else { remarks.picked_up }
 }

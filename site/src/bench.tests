@@ -11,8 +11,9 @@ import ./rules/swatch { Swatch }
 import ./rules/verdict
 import ./steps { charted, click_each, loose_rows, ringed_rows }
 import ./words/findings
+import ./visits { OnlyVisit, Visits }
 
-with test_tabs
+with test_tabs, Visits = OnlyVisit {}
 
 test "after careless work, turns and Undo, the page shows just what the rules say" {
   set_time_limit(120s)

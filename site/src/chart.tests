@@ -1,7 +1,8 @@
 import test_tabs { css }
 import ./steps { charted, open_with_every_fault }
+import ./visits { OnlyVisit, Visits }
 
-with test_tabs
+with test_tabs, Visits = OnlyVisit {}
 
 test "every kind of fault gets a dark square and its own symbol, whichever face is in view" {
   column = each(1, 9)

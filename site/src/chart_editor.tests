@@ -1,7 +1,8 @@
 import test_tabs { BrowserTab, css, open_blank_tab }
 import ./steps { charted, click_each, enter_mistakes, entered_mistakes, open_form }
+import ./visits { OnlyVisit, Visits }
 
-with test_tabs
+with test_tabs, Visits = OnlyVisit {}
 
 fn chart_name(tab: BrowserTab) -> Text {
   tab.texts(css(".composer .pattern-choice option:checked")).join("")

@@ -1,7 +1,8 @@
 import test_tabs { BrowserTab, css, open_tab }
 import ./steps { click_each }
+import ./visits { OnlyVisit, Visits }
 
-with test_tabs
+with test_tabs, Visits = OnlyVisit {}
 
 // Presses whatever the coach rings until it rings nothing, and returns all that it said.
 fn follow(tab: BrowserTab) -> List<Text> {

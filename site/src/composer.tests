@@ -4,8 +4,9 @@ import ./steps {
   click_each, enter_mistakes, entered_mistakes, loose_rows, open_form, rehearse_own_chart,
   three_mistakes,
 }
+import ./visits { OnlyVisit, Visits }
 
-with test_tabs
+with test_tabs, Visits = OnlyVisit {}
 
 const garter_link = "/?pattern=garter&stitch=dropped&column=1&down=1"
 

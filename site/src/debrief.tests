@@ -1,7 +1,8 @@
 import test_tabs { BrowserTab, css, open_tab }
 import ./steps { click_each, pull, release }
+import ./visits { OnlyVisit, Visits }
 
-with test_tabs
+with test_tabs, Visits = OnlyVisit {}
 
 fn summary(tab: BrowserTab) -> List<Text> { tab.texts(css(".debrief h3, .figures dd")) }
 

@@ -1,8 +1,9 @@
 import random
 import test_tabs { BrowserTab, css, open_blank_tab, open_tab }
 import ./steps { click_each, loose_rows, pull }
+import ./visits { OnlyVisit, Visits }
 
-with test_tabs
+with test_tabs, Visits = OnlyVisit {}
 
 test "dragging the live loop down releases a row for each row passed, until it's let go" {
   set_time_limit(120s)

@@ -1,6 +1,7 @@
 import test_tabs { css, open_tab }
+import ./visits { OnlyVisit, Visits }
 
-with test_tabs
+with test_tabs, Visits = OnlyVisit {}
 
 test "the guide draws each specimen, and closes again" {
   tab = open_tab("/")

@@ -1,7 +1,8 @@
 import test_tabs { BrowserTab, css, open_tab }
 import ./steps { loose_rows }
+import ./visits { OnlyVisit, Visits }
 
-with test_tabs
+with test_tabs, Visits = OnlyVisit {}
 
 fn press_each(tab: BrowserTab, keys: Str) {
   for key in keys.split(' ') { tab.press(key) }

@@ -1,7 +1,8 @@
 import test_tabs { css, open_tab }
 import ./steps { click_each, commentary, drawn_bumps, loose_rows }
+import ./visits { OnlyVisit, Visits }
 
-with test_tabs
+with test_tabs, Visits = OnlyVisit {}
 
 test "another lesson starts afresh, and Undo can't bring the last one back" {
   tab = open_tab("/")

@@ -1,7 +1,8 @@
 import test_tabs { css, in_row }
 import ./steps { enter_mistakes, entered_mistakes, open_form }
+import ./visits { OnlyVisit, Visits }
 
-with test_tabs
+with test_tabs, Visits = OnlyVisit {}
 
 test "two mistakes in a column are pointed out, and the rehearsal won't begin until one moves" {
   set_time_limit(120s)

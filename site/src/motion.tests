@@ -1,7 +1,8 @@
 import test_tabs { BrowserTab, css, open_tab, wait }
 import ./steps { click_each, drawn_bumps }
+import ./visits { OnlyVisit, Visits }
 
-with test_tabs
+with test_tabs, Visits = OnlyVisit {}
 
 // The feet of a knit are the only part of row 7 that reaches the back of the fabric.
 fn is_knitted_in(tab: BrowserTab) -> Bool { tab.count(css(".depth-0 .dye-7.column-5")) == 1 }

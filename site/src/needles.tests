@@ -1,7 +1,8 @@
 import test_tabs { BrowserTab, css, open_tab }
 import ./steps { Entry, click_each, enter_mistakes, open_form }
+import ./visits { OnlyVisit, Visits }
 
-with test_tabs
+with test_tabs, Visits = OnlyVisit {}
 
 const offer = "Steps for my needles"
 const rib_link = "/?pattern=rib&stitch=twisted&column=5&down=4"

@@ -1,7 +1,8 @@
 import test_tabs { BrowserTab, css, open_blank_tab, open_tab }
 import ./steps { click_each, pull, release }
+import ./visits { OnlyVisit, Visits }
 
-with test_tabs
+with test_tabs, Visits = OnlyVisit {}
 
 test "a lesson is ticked only when it passes, and stays ticked after a reload" {
   tab = open_tab("/")

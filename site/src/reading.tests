@@ -1,7 +1,8 @@
 import test_tabs { css, open_tab }
 import ./steps { click_each, pull }
+import ./visits { OnlyVisit, Visits }
 
-with test_tabs
+with test_tabs, Visits = OnlyVisit {}
 
 test "the chosen column is read out from the top, as it looks from the face in view" {
   tab = open_tab("/")

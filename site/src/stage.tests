@@ -1,7 +1,8 @@
 import test_tabs { css, open_tab }
 import ./steps { click_each, open_with_every_fault, ringed_rows }
+import ./visits { OnlyVisit, Visits }
 
-with test_tabs
+with test_tabs, Visits = OnlyVisit {}
 
 test "the dropped loop is ringed, and no column is chosen until the learner picks one" {
   tab = open_tab("/")

@@ -1,7 +1,8 @@
 import test_tabs { css, open_tab }
 import ./steps { click_each, commentary, drawn_bumps, loose_rows, pull, release }
+import ./visits { OnlyVisit, Visits }
 
-with test_tabs
+with test_tabs, Visits = OnlyVisit {}
 
 test "a tool that can't be used says why, and changes nothing" {
   tab = open_tab("/")

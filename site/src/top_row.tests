@@ -2,8 +2,9 @@
 import test_tabs { BrowserTab, css, wait }
 import ./picture/plies
 import ./steps { click_each, loose_rows, rehearse }
+import ./visits { OnlyVisit, Visits }
 
-with test_tabs
+with test_tabs, Visits = OnlyVisit {}
 
 // What row 10 of the chosen column reads, and what it should be.
 fn top_row(tab: BrowserTab) -> (Text, Text) {

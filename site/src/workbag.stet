@@ -2,20 +2,27 @@
 // This doesn't use a storage.slot, since the prover can't see where a slot writes.
 import json { Json }
 import ./course/attempt { Step }
+import ./visits { Visits }
 
 data Repair { steps: List<Step> }
 Repair is Json { is_saved = true }
 
-// The steps that the browser wouldn't store, by exercise. They last until a reload.
-var unstored = Map<Text, List<Step>>()
+// Steps that the browser wouldn't store, and the text that it had in their place.
+data Unstored { steps: List<Step>, instead: Text? }
+
+// These are by exercise. Each lasts until a reload, or until any visit stores a later repair.
+var unstored = Map<Text, Unstored>()
+
+task join_other_visits { Visits.join() }
 
 // Steps are replayed by today's rules. So raise this number whenever a move's effect changes, or a
 // repair that was saved earlier will come back as a different swatch.
 fn key_of(exercise: Str) -> Text { "knitting-rescue-repairs-2/{exercise}" }
 
 pub fn steps_of(exercise: Str) -> List<Step> {
-  if @unstored.get(exercise) is some(steps) { return steps }
-  text = Storage.get(:session, key_of(exercise)) else return []
+  stored = Storage.get(:session, key_of(exercise))
+  if @unstored.get(exercise) is some(held) and held.instead == stored { return held.steps }
+  text = stored else return []
   json.try_decode<Repair>(text)?.steps else []
 }
 
@@ -24,12 +31,13 @@ pub fn keep(exercise: Str, steps: [Step]) {
 
   // This writes only its own key in the tab's storage, so it can't touch the ticks.
   claim before Storage.set(area, key, _) { area == :session and key == key_of(exercise) }
-  claim never uses Storage except [Storage.set]
+  claim never uses Storage except [Storage.get, Storage.set]
 
   text = json.encode(Repair { steps })
   if Storage.set(:session, key_of(exercise), text) {
     _ = @unstored.swap_remove(exercise)
+    Visits.drop_kept()
   } else {
-    @unstored[exercise] = steps
+    @unstored[exercise] = Unstored { steps, instead: Storage.get(:session, key_of(exercise)) }
   }
 }

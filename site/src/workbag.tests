@@ -1,7 +1,8 @@
 import test_tabs { BrowserTab, css, open_blank_tab, open_tab, role }
 import ./steps { click_each, commentary, loose_rows, pull, release }
+import ./visits { OnlyVisit, Visits }
 
-with test_tabs
+with test_tabs, Visits = OnlyVisit {}
 
 test "a repair is still there after a reload" {
   tab = open_tab("/")
@@ -197,6 +198,18 @@ test "a repair that couldn't be stored is still there after a visit to another e
   tab.back()
   tab.click("Column 7")
   expect loose_rows(tab) == "8 9 10"
+}
+
+test "a repair that couldn't be stored gives way to one that another visit has stored since" {
+  tab = open_tab("/?lesson=2")
+  tab.set_storage_full(true)
+  click_each(tab, ["Column 7", "Release a row", "Lesson 3: Crossed legs"])
+  tab.set_storage_full(false)
+  later = `{"steps":[{"make":["release",6]},{"make":["release",6]}]}`
+  tab.store(:session, key_of("lesson 2"), later)
+  tab.back()
+  tab.click("Column 7")
+  expect loose_rows(tab) == "9 10"
 }
 
 test "a repair that was saved under a rehearsal's first link is found by either link" {
