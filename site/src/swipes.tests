@@ -1,6 +1,7 @@
 // Fingers on the form, on a phone.
-import test_tabs { BrowserTab, css, open_blank_tab, wait }
-import ./steps { entered_mistakes }
+import random
+import test_tabs { BrowserTab, css, in_row, open_blank_tab, wait }
+import ./steps { Entry, click_each, entered_mistakes }
 import ./visits { OnlyVisit, Visits }
 
 with test_tabs, Visits = OnlyVisit {}
@@ -52,4 +53,71 @@ test "a swipe from a slider only scrolls the form, and a sideways drag or a tap 
   slide(tab, stitches, 0.01, [])
   expect entered_mistakes(tab) == [(9, "dropped", 8)]
   expect tab.texts(css(".mistake label:has(input)")) == ["{rows}: 8", "{stitches}: 9"]
+}
+
+// All that's been entered, as the fields hold it and as the form shows it.
+fn entered(tab: BrowserTab) -> (List<Entry>, List<Text>, Int) {
+  words = tab.texts(css(".composer :is(label, .alert)"))
+  choices = [tab.value("Pattern"), tab.value("Facing me")]
+  (entered_mistakes(tab), words + choices, tab.count(css(".chart-editor [aria-pressed=true]")))
+}
+
+const controls: List<Text> = [
+  "Pattern",
+  "Purl in column 4, row 2",
+  "Swap column 3",
+  "Facing me",
+  in_row("Mistake 1", "The stitch is"),
+  in_row("Mistake 1", rows),
+  in_row("Mistake 1", stitches),
+  "Remove mistake 1",
+  in_row("Mistake 2", rows),
+  in_row("Mistake 2", stitches),
+  "Add a mistake",
+  "Rehearse it",
+]
+
+test "a swipe from any kind of control, at any slant that scrolls, changes nothing at any time" {
+  set_time_limit(120s)
+  var rng = random.new(each(0..2))
+  tab = open_on_phone()
+  click_each(tab, ["Swap row 3", "Add a mistake"])
+  before = entered(tab)
+  for control in controls {
+    bring_to(tab, control, 400.0)
+    box = tab.bounding_box(control)
+    (x, y) = (box.width * (0.2 + 0.6 * rng.float()), box.height / 2.0)
+    tab.finger_down(control, x, y)
+    expect entered(tab) == before
+
+    // The finger wavers, and then goes whichever way there's room to scroll, at up to 45 degrees.
+    tab.finger_move(control, x + F64(rng.between(-9, 9)), y)
+    dy = if tab.bounding_box("Pattern").y < -100.0 { 96.0 } else { -96.0 }
+    tab.finger_move(control, x + F64(rng.between(-2, 2)) * 40.0, y + dy)
+    tab.finger_up()
+    expect tab.bounding_box(control).y != box.y and entered(tab) == before
+  }
+}
+
+test "a tap or a sideways drag sets either slider to each of its numbers" {
+  set_time_limit(120s)
+  tab = open_on_phone()
+  is_drag = each(false, true)
+  bring_to(tab, rows, 400.0)
+  width = tab.bounding_box(rows).width
+  for place in 0..9 {
+    across = 0.02 + 0.12 * F64(place)
+    start = if place < 5 { 0.9 } else { 0.1 }
+    for slider in [rows, stitches] {
+      if is_drag {
+        slide(tab, slider, start, [(width * (across - start), 0.0)])
+      } else {
+        slide(tab, slider, across, [])
+      }
+    }
+
+    expect entered_mistakes(tab) == [(9 - place, "dropped", place)]
+    expect tab.texts(css(".mistake label:has(input)"))
+      == ["{rows}: {place}", "{stitches}: {9 - place}"]
+  }
 }
