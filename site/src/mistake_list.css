@@ -16,6 +16,6 @@ label { min-width: 0; margin: 0 }
 
 @media (max-width: 42rem) {
   .mistake { grid-template-columns: 1fr auto }
-  label:has(input) { grid-column: 1 / -1 }
+  .distance { grid-column: 1 / -1 }
   .remove { grid-area: 1 / 2; align-self: end }
 }

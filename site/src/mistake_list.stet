@@ -4,6 +4,7 @@ import ./course/own
 import ./rules/column { Flaw }
 import ./rules/stitch { ColumnIndex, Face, column_count, column_of, number_of, row_count }
 import ./rules/swatch { Mistake }
+import ./slider { Slider }
 import ./words/lists
 
 pub fn usual_in(column: ColumnIndex) -> Mistake {
@@ -69,27 +70,25 @@ view Fields(edit mistake: Mistake, number: Int, facing: Face, is_only: Bool, on.
         for choice in Flaw.all { <option value={choice.name}>{choice.name}</option> }
       </select>
     </label>
-    <label>
+    <label class="distance">
       "Rows below the needle: {@down}"
-      <input
-        type="range"
-        aria-label="Rows below the needle"
-        min="0"
-        max={row_count - 2}
-        value={@down}
-        on.input={@mistake.row = own.row_at(value)}
+      <Slider
+        label="Rows below the needle"
+        lowest={0}
+        highest={row_count - 2}
+        number={@down}
+        on.set={@mistake.row = own.row_at(value)}
       />
     </label>
-    <label>
+    <label class="distance">
       "Stitches from the right: {@stitch}"
-      <input
-        type="range"
-        aria-label="Stitches from the right"
-        dir="rtl"
-        min="1"
-        max={column_count}
-        value={@stitch}
-        on.input={@mistake.column = column_of(value, facing)}
+      <Slider
+        label="Stitches from the right"
+        is_from_right={true}
+        lowest={1}
+        highest={column_count}
+        number={@stitch}
+        on.set={@mistake.column = column_of(value, facing)}
       />
     </label>
     <button

@@ -1,4 +1,3 @@
-// Fingers on the form, on a phone.
 import random
 import test_tabs { BrowserTab, css, in_row, open_blank_tab, wait }
 import ./steps { Entry, click_each, entered_mistakes }
@@ -77,6 +76,11 @@ const controls: List<Text> = [
   "Rehearse it",
 ]
 
+// How far a finger goes sideways before it swipes, and how far in all. Any flatter start is a drag.
+const slants: List<(F64, F64)> = [
+  (9.0, 0.0), (-9.0, 20.0), (5.0, 20.0), (0.0, -40.0), (0.0, 48.0), (0.0, -48.0),
+]
+
 test "a swipe from any kind of control, at any slant that scrolls, changes nothing at any time" {
   set_time_limit(120s)
   var rng = random.new(each(0..2))
@@ -91,9 +95,10 @@ test "a swipe from any kind of control, at any slant that scrolls, changes nothi
     expect entered(tab) == before
 
     // The finger wavers, and then goes whichever way there's room to scroll, at up to 45 degrees.
-    tab.finger_move(control, x + F64(rng.between(-9, 9)), y)
-    dy = if tab.bounding_box("Pattern").y < -100.0 { 96.0 } else { -96.0 }
-    tab.finger_move(control, x + F64(rng.between(-2, 2)) * 40.0, y + dy)
+    (waver, dx) = slants[rng.below(slants.size)]
+    tab.finger_move(control, x + waver, y)
+    dy = if tab.bounding_box("Pattern").y < -100.0 { 48.0 } else { -48.0 }
+    tab.finger_move(control, x + dx, y + dy)
     tab.finger_up()
     expect tab.bounding_box(control).y != box.y and entered(tab) == before
   }
@@ -120,4 +125,18 @@ test "a tap or a sideways drag sets either slider to each of its numbers" {
     expect tab.texts(css(".mistake label:has(input)"))
       == ["{rows}: {place}", "{stitches}: {9 - place}"]
   }
+}
+
+test "a mouse sets a slider as soon as it's pressed, and drags it until it's let go" {
+  set_time_limit(120s)
+  tab = steps.open_form()
+  tab.focus(stitches)
+  width = tab.bounding_box(stitches).width
+  tab.point_at(stitches, width * 0.02, 12.0)
+  tab.pointer_down()
+  expect tab.value(stitches) == "9"
+  tab.point_at(stitches, width * 0.74, 60.0)
+  tab.pointer_up()
+  tab.point_at(stitches, width * 0.5, 12.0)
+  expect entered_mistakes(tab) == [(3, "dropped", 3)]
 }

@@ -1,0 +1,2 @@
+input { touch-action: pan-y }
+input::-webkit-slider-container { pointer-events: none }
