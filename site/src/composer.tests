@@ -1,4 +1,4 @@
-import test_tabs { BrowserTab, css, open_tab, wait }
+import test_tabs { BrowserTab, css, open_tab, role, wait }
 import ./rules/column { Flaw }
 import ./steps {
   click_each, enter_mistakes, entered_mistakes, loose_rows, open_form, rehearse_own_chart,
@@ -146,4 +146,36 @@ test "my own chart, side and mistakes are rehearsed, and their link opens them f
   friend.visit(link.first_bytes(link.size - 1))
   expect friend.is_visible("That link couldn’t be read, so here’s lesson 1.")
   expect friend.is_visible("Lesson 1 of 8")
+}
+
+// The window's corner is outside every dialog.
+fn press_outside(tab: BrowserTab) {
+  box = tab.bounding_box(css("dialog"))
+  tab.point_at(css("dialog"), 2.0 - box.x, 2.0 - box.y)
+  tab.pointer_down()
+  tab.pointer_up()
+}
+
+fn purl_count(tab: BrowserTab) -> Int { tab.count(css(".chart-editor [aria-pressed=true]")) }
+
+test "a press outside leaves the form as it is, and Cancel or Escape still throws it away" {
+  set_time_limit(120s)
+  tab = open_form()
+  click_each(tab, ["Swap row 3", "Swap column 2", "Add a mistake"])
+  press_outside(tab)
+  expect tab.is_visible(role(:dialog, "Set up a swatch"))
+  expect tab.has_text(css(".pattern-choice"), "Your chart") and purl_count(tab) == 17
+  expect entered_mistakes(tab) == [(5, "dropped", 3), (1, "dropped", 3)]
+  if each(true, false) { tab.click("Cancel") } else { tab.press("escape") }
+  expect tab.count(css(".composer")) == 0 and tab.is_focused("Your own mistake")
+  tab.click("Your own mistake")
+  expect tab.value("Pattern") == "stockinette" and entered_mistakes(tab) == [(5, "dropped", 3)]
+}
+
+test "a press outside the guide or the steps closes it" {
+  set_time_limit(120s)
+  tab = open_tab(garter_link)
+  tab.click(each("Guide", "Steps for my needles"))
+  press_outside(tab)
+  expect tab.count(css("dialog")) == 0
 }
