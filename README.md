@@ -32,7 +32,7 @@ no server. These commands need Node 22.15 or later.
 - A mistake 0 rows down leaves rows 1 to 9 of its column, and every other column, as they'd be without it.
 - While the browser stores your repairs, coming back to an exercise never shows an older one than you
   left, and never saves one over it.
-- Scrolling the form never changes what you've entered.
+- Scrolling the form, or pressing outside it, never changes or loses what you've entered.
 
 SPEC.md leaves the rest open. The owner has settled these.
 
@@ -50,6 +50,8 @@ SPEC.md leaves the rest open. The owner has settled these.
   swaps its row or column. A chart that equals a named pattern has that name, and any other is "Your
   chart". Editing it keeps the mistakes.
 - A swipe that scrolls the form changes nothing, wherever it starts. A tap or a sideways drag sets a slider.
+- A press outside the form leaves it open. Cancel and Escape close it, and throw away what was entered.
+  A press outside the Guide or the steps closes them.
 - "Stitches from the right" counts as you hold the work, so on the wrong side stitch 3 is column 7.
   Changing the side turns the knitting over, and mistakes keep their columns.
 - A rehearsal's link that's cut short anywhere after its first "=" gets the damaged-link notice.

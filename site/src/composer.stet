@@ -40,7 +40,13 @@ pub view Composer(on.close) {
     on.close()
   }
 
-  <dialog.Dialog class="composer" aria-label="Set up a swatch" on.close={on.close()}>
+  // This kind of dialog ignores a press outside. It's still a form, and not an alert.
+  <dialog.AlertDialog
+    role="dialog"
+    class="composer"
+    aria-label="Set up a swatch"
+    on.close={on.close()}
+  >
     <h2>"What happened to your knitting?"</h2>
     <form on.submit={begin()}>
       <div class="stack">
@@ -68,7 +74,7 @@ pub view Composer(on.close) {
         <button class="primary" disabled={@described is none}>"Rehearse it"</button>
       </footer>
     </form>
-  </dialog.Dialog>
+  </dialog.AlertDialog>
 }
 
 view PatternChoice(edit pattern: Pattern) {

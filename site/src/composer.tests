@@ -179,3 +179,15 @@ test "a press outside the guide or the steps closes it" {
   press_outside(tab)
   expect tab.count(css("dialog")) == 0
 }
+
+test "after a press outside the form, keys still don't reach the repair behind it" {
+  set_time_limit(120s)
+  tab = open_tab(garter_link)
+  click_each(tab, ["Column 1", "Your own mistake"])
+  press_outside(tab)
+  tab.press("d")
+  tab.click("Cancel")
+  expect loose_rows(tab) == "10"
+  tab.press("d")
+  expect loose_rows(tab) == "9 10"
+}
