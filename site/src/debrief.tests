@@ -114,3 +114,35 @@ test "an unsecured loop's finding says to pin it, whether it's loose or on the h
     "It would slide off as you put the hook down. Pin it.",
   ]
 }
+
+const twist_now = "It’s the live loop already, so twist it open on the hook."
+const release_first = "Release until that row is the live loop, and twist it open on the hook."
+
+// Each finding's title, and then its sentence.
+fn checked_findings(tab: BrowserTab) -> List<Text> {
+  tab.click("Check my repair")
+  found = tab.texts(css(".findings li > *"))
+  tab.click("Keep working")
+  found
+}
+
+test "a twisted stitch on the needle isn't to be released, and doing as I'm told wastes nothing" {
+  set_time_limit(120s)
+  tab = steps.rehearse("1×1 rib", "right", [(6, "twisted", 0)])
+  expect checked_findings(tab) == ["Twisted stitch in column 6, row 10", twist_now]
+  click_each(tab, ["Column 6", "Hook from the rear", "Twist", "Onto the needle", "Check my repair"])
+  expect summary(tab) == ["Mended, without a stitch wasted", "90 of 90", "9 of 9", "0 (0 needed)"]
+}
+
+test "a twisted stitch lower down is to be released to, until it's the only one and the live loop" {
+  set_time_limit(120s)
+  tab = open_tab("/?lesson=3")
+  expect checked_findings(tab) == ["Twisted stitch in column 3, row 6", release_first]
+  tab.click("Column 3")
+  release(tab, 4)
+  tab.click("Pin the loop")
+  expect checked_findings(tab)[..3]
+    == ["Twisted stitch in column 3, row 6", twist_now, "Loose strands in column 3, rows 7 to 10"]
+  click_each(tab, ["Hook from the front", "Pull row 7", "Twist", "Pin the loop"])
+  expect checked_findings(tab)[..2] == ["Twisted stitches in column 3, rows 6 and 7", release_first]
+}
