@@ -7,6 +7,7 @@ import browser
 pub port Visits {
   // From now on, this visit is among those that `drop_kept` reaches.
   join()
+
   // Has the browser throw away the other visits that it has kept.
   drop_kept()
 }

@@ -1,5 +1,5 @@
 // Puts the verdict on a repair into sentences.
-import ../rules/stitch { ColumnIndex, column_count }
+import ../rules/stitch { ColumnIndex, column_count, row_count }
 import ../rules/swatch { Swatch }
 import ../rules/unraveling
 import ../rules/verdict { Fault }
@@ -34,7 +34,7 @@ fn about_stitches(swatch: Swatch, at: ColumnIndex) -> List<Finding> {
       (one, several) = names_of(fault)
       Finding {
         title: "{if rows.size == 1 { one } else { several }} in column {at + 1}, {numbered("row", rows)}",
-        detail: remedy(fault),
+        detail: remedy(swatch, at, fault),
         is_fault: true,
       }
     })
@@ -48,7 +48,24 @@ table names_of(fault: Fault) -> (Str, Str) {
   :twisted      => ("Twisted stitch", "Twisted stitches")
 }
 
-table remedy(fault: Fault) -> Str {
+fn remedy(swatch: Swatch, at: ColumnIndex, fault: Fault) -> Str {
+  spec chain = swatch.columns[at].stitches
+  spec is_found = any row in 0..row_count { verdict.fault_at(swatch, at, row) == fault }
+
+  // The hook can mend nothing but a twist in the live loop.
+  spec must_release = any place, made in chain {
+    made.strand != place
+      or made.kind != swatch.pattern.column(at)[made.strand].kind
+      or (made.is_twisted and place < chain.size - 1)
+  }
+
+  // Nobody is told to release until something comes about, in a column that needs no release.
+  claim if is_found and result.starts_with("Release until") { must_release }
+
+  usual_remedy(fault)
+}
+
+table usual_remedy(fault: Fault) -> Str {
   :unworked     => "Pull each strand through the live loop, lowest first."
   :skipped      => "Release any rows above, and take the strands from the lowest up."
   :out_of_order => "Release until they’re all loose, and take them from the lowest up."
