@@ -67,6 +67,8 @@ SPEC.md leaves the rest open. The owner has settled these.
 - The read-out shows what each row should be on the face in view. On a phone of 390 by 800, that fits
   on one screen with the swatch and the hook and pull buttons.
 - An unsecured loop's finding says to pin it, and a skipped strand's button calls it skipped.
+- When a column's only twisted stitch is its live loop, in any row, the finding says "It's the live loop
+  already, so twist it open on the hook."
 
 These are the page's choices.
 
@@ -85,6 +87,8 @@ These are the page's choices.
   reported, and doesn't fail the repair.
 - The debrief lists unsecured loops first, by column. Then come each column's faults, by their lowest
   row, and last the notes that aren't faults.
+- A twist below the live loop counts as a second one even if that row's finding is for something graver,
+  such as a reversed stitch. That column has to be released anyway.
 - Undo reaches back to the first move, and takes back Start over too.
 - After a reload, or however you come back to an exercise in the same tab, it has its latest repair and
   all of its Undo, with no column chosen. If Back or Forward shows a page that the browser had kept, and
@@ -157,7 +161,11 @@ yarn, whose edges are mended differently. Three things that they all rely on are
   No repair can pass by undoing fewer than were needed. Where the hook may go in from either side, that
   many is enough.
 - The note "Move it to the needle" is chosen exactly when a loop is pinned and its column equals the
-  pattern's. The debrief's other findings are only tested.
+  pattern's.
+- For a fault that a column has, "It's the live loop already" is chosen exactly when that fault is a
+  twist, and the live loop is the only twisted stitch. "Release until…" is never chosen for a column that
+  the hook alone could mend. That each finding is given its own fault's advice, and the debrief's other
+  findings, are only tested.
 
 **The picture and the read-out** (picture/shape.stet and words/readout.stet)
 

@@ -48,6 +48,8 @@ table names_of(fault: Fault) -> (Str, Str) {
   :twisted      => ("Twisted stitch", "Twisted stitches")
 }
 
+const twist_at_once = "It’s the live loop already, so twist it open on the hook."
+
 fn remedy(swatch: Swatch, at: ColumnIndex, fault: Fault) -> Str {
   spec chain = swatch.columns[at].stitches
   spec is_found = any row in 0..row_count { verdict.fault_at(swatch, at, row) == fault }
@@ -62,7 +64,16 @@ fn remedy(swatch: Swatch, at: ColumnIndex, fault: Fault) -> Str {
   // Nobody is told to release until something comes about, in a column that needs no release.
   claim if is_found and result.starts_with("Release until") { must_release }
 
-  usual_remedy(fault)
+  // A twist is to be opened at once exactly when the live loop has the column's only one.
+  claim if is_found {
+    (result == twist_at_once)
+      == (fault == :twisted
+        and every place, made in chain { made.is_twisted == (place == chain.size - 1) })
+  }
+
+  stitches = swatch.columns[at].stitches
+  is_twisted_below = stitches[..stitches.size - 1].any(it => it.is_twisted)
+  if fault == :twisted and not is_twisted_below { twist_at_once } else { usual_remedy(fault) }
 }
 
 table usual_remedy(fault: Fault) -> Str {

@@ -21,6 +21,32 @@ test "each kind of fault is named with its rows" {
   ]
 }
 
+fn twist_advice(swatch: Swatch) -> List<Text> {
+  of(swatch).filter(it => it.title.starts_with("Twisted")).map(it => it.detail)
+}
+
+test "in any row, a twisted stitch is to be released to until it's the live loop, and no further" {
+  row = each(1..=9)
+  var swatch = worked(:seed, :twisted, row, [])
+  for _ in row..9 {
+    expect twist_advice(swatch) == [usual_remedy(:twisted)]
+    swatch.make(:release, middle)
+  }
+
+  expect twist_advice(swatch) == [twist_at_once]
+}
+
+test "a twist in a reversed stitch below counts, so the live loop's isn't the column's only one" {
+  is_twisted_below = each(false, true)
+  var swatch = worked(:stockinette, :dropped, 7, [:hook(:rear), :pull(8)])
+  if is_twisted_below { swatch.make(:twist, middle) }
+  for move in [Move.hook(:front), :pull(9), :twist] { swatch.make(move, middle) }
+  expect titles(swatch)[1..]
+    == ["Reversed stitch in column 5, row 9", "Twisted stitch in column 5, row 10"]
+  expect twist_advice(swatch)
+    == [if is_twisted_below { usual_remedy(:twisted) } else { twist_at_once }]
+}
+
 test "unnecessary unraveling is explained by its cause" {
   var swatch = worked(:stockinette, :dropped, 8, [:hook(:front), :pull(9), :release])
   swatch.make(:release, 0)
