@@ -140,3 +140,30 @@ test "a mouse sets a slider as soon as it's pressed, and drags it until it's let
   tab.point_at(stitches, width * 0.5, 12.0)
   expect entered_mistakes(tab) == [(3, "dropped", 3)]
 }
+
+// How far across the window the preview has the ladder, whose top row is the flattest.
+fn ladder_x(tab: BrowserTab) -> F64 {
+  columns = List.filled_by(9, at => tab.bounding_boxes(css(".preview .dye-10.column-{at + 1}")))
+  flattest = columns.min_by(boxes => boxes.sum(it => it.height).to_int_clamped(0, 9999))
+  (flattest else panic("there are columns"))[0].x
+}
+
+fn press_each(tab: BrowserTab, slider: Str, keys: [Str]) -> Text {
+  for key in keys { tab.press_in(slider, key) }
+  tab.value(slider)
+}
+
+test "on either side, the left arrow counts more stitches from the right, and moves the mistake left" {
+  set_time_limit(120s)
+  tab = steps.open_form()
+  tab.type("Facing me", each("The right side", "The wrong side"))
+  middle = ladder_x(tab)
+  expect press_each(tab, stitches, ["left", "left", "left"]) == "8"
+  expect ladder_x(tab) < middle - 50.0
+  expect press_each(tab, stitches, ["left", "left"]) == "9"
+  expect press_each(tab, stitches, ["right"]) == "8"
+  expect press_each(tab, stitches, ["down"]) == "7"
+  expect press_each(tab, stitches, ["up"]) == "8"
+  expect press_each(tab, rows, ["left"]) == "2"
+  expect entered_mistakes(tab) == [(8, "dropped", 2)]
+}
