@@ -167,3 +167,28 @@ test "on either side, the left arrow counts more stitches from the right, and mo
   expect press_each(tab, rows, ["left"]) == "2"
   expect entered_mistakes(tab) == [(8, "dropped", 2)]
 }
+
+test "on every slider, the arrows go where the mouse would, and up is always more" {
+  set_time_limit(120s)
+  tab = steps.open_form()
+  slider = each(rows, stitches)
+  tab.focus(slider)
+  width = tab.bounding_box(slider).width
+  var left_to_right = List<Text>()
+  for place in 0..9 {
+    tab.point_at(slider, width * (0.02 + 0.12 * F64(place)), 12.0)
+    tab.pointer_down()
+    tab.pointer_up()
+    left_to_right.push(tab.value(slider))
+  }
+
+  // Each key is pressed once too often, and the knob stays at the end.
+  rising = left_to_right.sorted()
+  for (key, numbers) in [("left", left_to_right.reversed()), ("right", left_to_right)] {
+    for number in numbers[1..] + [numbers[8]] { expect press_each(tab, slider, [key]) == number }
+  }
+
+  expect press_each(tab, slider, ["home", "down"]) == rising[0]
+  for number in rising[1..] + [rising[8]] { expect press_each(tab, slider, ["up"]) == number }
+  expect press_each(tab, slider, ["down"]) == rising[7]
+}
