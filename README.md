@@ -54,6 +54,8 @@ SPEC.md leaves the rest open. The owner has settled these.
   A press outside the Guide or the steps closes them.
 - "Stitches from the right" counts as you hold the work, so on the wrong side stitch 3 is column 7.
   Changing the side turns the knitting over, and mistakes keep their columns.
+- The left and right arrows move a slider's knob the way that they point. Up raises its number, and down
+  lowers it.
 - A rehearsal's link that's cut short anywhere after its first "=" gets the damaged-link notice.
 - The same knitting has the same saved repair, however it was entered, and different knitting never
   shares one. Knitting that's described from its other side has its own.

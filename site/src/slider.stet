@@ -39,6 +39,18 @@ pub view Slider(
     on.set((F64(lowest) + share * F64(highest - lowest)).round().to_int_clamped(lowest, highest))
   }
 
+  // The look only mirrors a slider that runs from the right, so its own arrows would go backward.
+  fn press(event: KeyEvent) {
+    if not is_from_right { return }
+    match event.key {
+      "ArrowLeft" => if number < highest { on.set(number + 1) }
+      "ArrowRight" => if number > lowest { on.set(number - 1) }
+      else => return
+    }
+
+    event.prevent_default()
+  }
+
   <input
     type="range"
     aria-label={label}
@@ -47,6 +59,7 @@ pub view Slider(
     max={highest}
     value={number}
     on.input={on.set(value)}
+    on.keydown={press(event)}
     on.pointerdown={land(event)}
     on.pointermove={follow(event)}
     on.pointerup={@finger = none}
