@@ -118,10 +118,20 @@ These are the page's choices.
 
 ## Limits
 
+The owner knows of these, and has left them as they are.
+
+- A mystery has no edge warning, even when its mistake is in column 1 or 9.
 - If the browser won't store a repair, the page says nothing, and a reload loses what wasn't stored.
-- Chromium can still hand the page an old repair in one case. You go from here to some other page of the
-  same host, then to another site, then here again, and work on. Then you go Back through them all.
-  That other page keeps Chromium's old copy of the tab's storage alive, and this one can't tell.
+- A double click on a mistake's bin can remove two mistakes.
+- Choosing a pattern replaces the chart, even one that was entered by hand.
+- A mystery's link that's cut short can open another mystery, with no notice.
+- Large text on a phone makes the tools' labels overlap.
+
+This one is Chromium's, and is the one known exception to the rule about coming back.
+
+- Say that you go from here to some other page of the same host, then to another site, and then here
+  again, and do more. If you then go Back through them all, you can get the older repair, and a move saves
+  over the newer. That other page keeps an old copy of the tab's storage alive, and this one can't tell.
 
 ## What's proved
 
@@ -237,6 +247,8 @@ The proofs about when the page saves or ticks rely on Stet's experimental model 
   2,005 mysteries with what the earlier page made of them. They also fix each mistake's letter in a code.
 - That Back and Forward find the latest repair. test/coming_back.py takes random walks through Chromium's
   history, by way of another site too.
+- That scrolling the form changes nothing. The tests swipe from each kind of control, at several slants,
+  on an emulated phone. The sliders rely on a style that Firefox doesn't have.
 - That the steps print whole, in black on white. test/steps_print.py reads a PDF of the longest list.
 - That the yarn shows each purl, twist, skipped strand and change of order. The tests measure every
   stitch of generated botched swatches, in each pattern and generated charts, on both faces.
@@ -266,6 +278,6 @@ The yarn's colors and the tips about real yarn are neither proved nor tested.
 The page uses Stet's look, icons, dialog, toasts, tooltips, shortcuts and list_keys. It leaves out
 extra/undo, since that keeps whole swatches and the saved steps already serve; extra/data_table, since
 a knitting chart has nothing to sort or type, and its numbers are buttons; widgets/tabs, since lessons
-are links and the arrow keys choose columns; and extra/zoomable, since the swatch always fits, and
-dragging on it unravels.
+are links and the arrow keys choose columns; widgets/range_slider, since it has two thumbs; and
+extra/zoomable, since the swatch always fits, and dragging on it unravels.
 Repairs aren't kept in a storage.slot, as the ticks are, since the prover can't see where a slot writes.
