@@ -31,7 +31,8 @@ no server. These commands need Node 22.15 or later.
 - Every link that the page has ever given out opens the same swatch as it did, mysteries included.
 - A mistake 0 rows down leaves rows 1 to 9 of its column, and every other column, as they'd be without it.
 - While the browser stores your repairs, coming back to an exercise never shows an older one than you
-  left, and never saves one over it.
+  left, and never saves one over it. The one exception is going Back through another page of the same
+  host, which is under Limits.
 - Scrolling the form, or pressing outside it, never changes or loses what you've entered.
 
 SPEC.md leaves the rest open. The owner has settled these.
@@ -126,6 +127,8 @@ The owner knows of these, and has left them as they are.
 - Choosing a pattern replaces the chart, even one that was entered by hand.
 - A mystery's link that's cut short can open another mystery, with no notice.
 - Large text on a phone makes the tools' labels overlap.
+- A move in one tab makes the pages that other tabs had kept for Back load afresh, which loses an unsent
+  form there.
 
 This one is Chromium's, and is the one known exception to the rule about coming back.
 
