@@ -65,6 +65,28 @@ test "a link from which an exercise can be read opens it, with no notice about t
   expect tab.texts(css(".brief h2")) == [title] and not tab.is_visible(notice)
 }
 
+const twisted_rib = "pattern=rib&stitch=twisted&column=5&down=4"
+const twisted_rib_brief = "2×1 rib, with a twisted stitch 4 rows below the needle."
+
+test "of two exercises in an address, a code wins, then a first link, then a mystery" {
+  (query, words) = each(
+    ("lesson=3&mystery=12", "A mystery swatch"),
+    ("mystery=12&{twisted_rib}", twisted_rib_brief),
+    (
+      "{twisted_rib}&knitting=000000000000000p000000000000",
+      "Stockinette, with a dropped stitch just off the needle.",
+    ),
+    ("{twisted_rib}&knitting=000", twisted_rib_brief),
+  )
+  tab = open_tab("/?{query}")
+  expect tab.has_text(css(".brief"), words) and not tab.is_visible(notice)
+  expect tab.count(css(".lesson[aria-current]")) == 0
+}
+
+test "a first link can't name a pattern that came later" {
+  expect_lesson(open_tab("/?pattern=rib_1x1&stitch=twisted&column=5&down=4"), 1, true)
+}
+
 const ways_out: List<List<Text>> = [
   ["Lesson 1: The dropped stitch"],
   ["Your own mistake", "Rehearse it"],

@@ -1,5 +1,5 @@
 import test_tabs { BrowserTab, css, open_tab }
-import ./steps { click_each }
+import ./steps { click_each, commentary, release }
 import ./visits { OnlyVisit, Visits }
 
 with test_tabs, Visits = OnlyVisit {}
@@ -55,4 +55,30 @@ test "in each later lesson the coach waits to be asked, and then leads to a tidy
   tab.click("Check my repair")
   expect tab.is_visible("Mended, without a stitch wasted")
   expect tab.texts(css(".lesson.done")) == ["{lesson}"]
+}
+
+fn hint_shown(tab: BrowserTab) -> Text { tab.texts(css(".hint")).join("") }
+
+test "the coach has a twisted stitch released to, hooked and twisted open" {
+  tab = open_tab("/?lesson=3")
+  tab.click("Coach")
+  expect hint_shown(tab) == "Column 3 doesn’t match the chart. Choose it on the swatch."
+  tab.click("Column 3")
+  release(tab, 4)
+  expect hint_shown(tab) == "This loop is twisted. Put the hook through it."
+  tab.click("Hook from the front")
+  expect hint_shown(tab) == "The loop’s legs are crossed. Twist it to open them."
+  tab.click("Twist")
+  expect commentary(tab) == "You gave the loop half a turn, and now its legs lie open."
+  expect hint_shown(tab) == "The lowest loose strand belongs to row 7. Pull it through."
+}
+
+test "with two loose loops, the coach has one pinned before the other is mended" {
+  tab = open_tab("/?lesson=6")
+  tab.click("Coach")
+  expect hint_shown(tab) == "The loop in column 8 is loose. Choose that column on the swatch."
+  click_each(tab, ["Column 8", "Hook from the front"])
+  expect hint_shown(tab) == "The loop in column 3 is loose. Choose that column on the swatch."
+  tab.click("Column 3")
+  expect hint_shown(tab) == "Pin this loop, or it will run while you work on another."
 }

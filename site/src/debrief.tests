@@ -146,3 +146,21 @@ test "a twisted stitch lower down is to be released to, until it's the only one 
   click_each(tab, ["Hook from the front", "Pull row 7", "Twist", "Pin the loop"])
   expect checked_findings(tab)[..2] == ["Twisted stitches in column 3, rows 6 and 7", release_first]
 }
+
+test "each kind of fault has its own remedy" {
+  tab = open_tab("/?lesson=8")
+  click_each(tab, ["Column 8", "Hook from the front"])
+  pull(tab, [6, 5, 8])
+  expect checked_findings(tab)[2..] == [
+    "Reversed stitch in column 3, row 7",
+    "Knit and purl are swapped. Release until that row is loose, and pull it the other way.",
+    "Twisted stitch in column 5, row 6",
+    release_first,
+    "Strands out of order in column 8, rows 5 and 6",
+    "Release until they’re all loose, and take them from the lowest up.",
+    "Skipped strand in column 8, row 7",
+    "Release any rows above, and take the strands from the lowest up.",
+    "Loose strands in column 8, rows 9 and 10",
+    "Pull each strand through the live loop, lowest first.",
+  ]
+}

@@ -76,3 +76,16 @@ test "a mistake on the needle can't share a column either, and brings the warnin
   tab.click("Your own mistake")
   expect entered_mistakes(tab) == [(5, "dropped", 4), (9, "twisted", 0)]
 }
+
+test "the notice of a shared column follows the side that's facing, and the mistakes that are left" {
+  set_time_limit(120s)
+  notice = css(".composer [role=alert]")
+  tab = open_form()
+  enter_mistakes(tab, List.filled(3, (3, "dropped", 3)))
+  expect tab.has_text(notice, "Mistakes 1 to 3 share a column, at stitch 3.")
+  tab.type("Facing me", "The wrong side")
+  expect tab.has_text(notice, "Mistakes 1 to 3 share a column, at stitch 7.")
+  tab.click("Remove mistake 2")
+  expect tab.has_text(notice, "Mistakes 1 and 2 share a column, at stitch 7.")
+  expect tab.is_disabled("Rehearse it")
+}

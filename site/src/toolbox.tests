@@ -112,3 +112,16 @@ test "a hook that's in from the front is in from the rear once the work is turne
   click_each(tab, ["Onto the needle", "Check my repair"])
   expect tab.is_visible("Mended, without a stitch wasted")
 }
+
+test "a move that can't be made twice says why, and Undo takes back the one that was made" {
+  tab = open_tab("/?pattern=stockinette&stitch=dropped&column=5&down=8")
+  click_each(tab, ["Column 5", "Release a row", "Release a row"])
+  expect commentary(tab) == "That’s the cast-on. The column can’t go any lower."
+  click_each(tab, ["Pin the loop", "Pin the loop"])
+  expect commentary(tab) == "The loop is already there."
+  click_each(tab, ["Hook from the front", "Pull row 2", "Pull row 2"])
+  expect commentary(tab) == "That row’s strand isn’t loose. It’s already a stitch in this column."
+  tab.click("Undo")
+  expect commentary(tab) == "You took back your last move."
+  expect loose_rows(tab) == "2 3 4 5 6 7 8 9 10"
+}
