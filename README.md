@@ -193,7 +193,7 @@ yarn, whose edges are mended differently. Three things that they all rely on are
 - What a row "should be" is the same as what it reads exactly when the row has no fault. Which word it
   is for a faulty row is only tested.
 
-**Your own knitting** (rules/pattern.stet, and course/own.stet, code.stet, simple.stet and practice.stet)
+**Your own knitting** (rules/pattern.stet, and course/own.stet, code.stet, choice.stet and practice.stet)
 
 - Swapping a square, row or column of a chart changes those squares and no others.
 - A description is refused exactly when it has no mistake, or two in a column. Otherwise its chart and

@@ -1,10 +1,10 @@
 // The page's address says which exercise is open, so that each one can be linked to.
 import router
+import ./course/choice { Choice }
 import ./course/code
+import ./course/first_links { Depth, FirstLink }
 import ./course/lessons
 import ./course/own { OwnKnitting }
-import ./course/practice
-import ./course/simple { Depth, SimpleRehearsal }
 import ./rules/column { Flaw }
 import ./rules/pattern { first_five }
 import ./rules/stitch { StitchNumber }
@@ -13,48 +13,34 @@ const parameters: List<Text> = [
   "lesson", "mystery", "knitting", "pattern", "stitch", "column", "down",
 ]
 
-pub live own_knitting = read_knitting() else read_simple()?.knitting()
-live mystery_seed = number_called("mystery")
-live linked_lesson = read_lesson()
+live linked = read_choice()
 
 // The address was meant to open an exercise, but none can be read from it.
-pub live is_damaged = parameters.any(name => router.query(name) is not none)
-  and @own_knitting is none
-  and @mystery_seed is none
-  and @linked_lesson is none
+pub live is_damaged = @linked is none and parameters.any(name => router.query(name) is not none)
 
 // A bare or damaged address opens the first lesson.
-live lesson_number: lessons.Number = @linked_lesson else 1
+live open: Choice = @linked else :lesson(1)
 
-pub live lesson: lessons.Number? = if @own_knitting is none and @mystery_seed is none {
-  @lesson_number
-} else {
+pub live exercise = @open.exercise()
+pub live exercise_name = @open.saved_name()
+pub live lesson: lessons.Number? = if @open is :lesson(number) { number } else { none }
+pub live own_knitting: OwnKnitting? = if @open is :rehearsal(knitting) { knitting } else { none }
+
+// If an address has several exercises, the first of these that can be read wins.
+fn read_choice() -> Choice? {
+  if read_code() is some(knitting) { return :rehearsal(knitting) }
+  if read_first_link() is some(link) { return :rehearsal(link.knitting()) }
+  if number_called("mystery") is some(seed) { return :mystery(seed) }
+  if read_lesson() is some(number) { return :lesson(number) }
   none
-}
-
-pub live exercise = if @own_knitting is some(described) {
-  practice.rehearsal(described)
-} else if @mystery_seed is some(seed) {
-  practice.mystery(seed)
-} else {
-  lessons.numbered(@lesson_number)
-}
-
-// This is the same for every address that opens the same exercise, and differs for any other.
-pub live exercise_name: Text = if @own_knitting is some(described) {
-  simple.name_of(described)
-} else if @mystery_seed is some(seed) {
-  "mystery {seed}"
-} else {
-  "lesson {@lesson_number}"
 }
 
 fn read_lesson() -> lessons.Number? { lessons.Number.of(try number_called("lesson")) }
 
-fn read_knitting() -> OwnKnitting? { code.read(try router.query("knitting")) }
+fn read_code() -> OwnKnitting? { code.read(try router.query("knitting")) }
 
-fn read_simple() -> SimpleRehearsal? {
-  SimpleRehearsal {
+fn read_first_link() -> FirstLink? {
+  FirstLink {
     pattern: try first_five.first_where(it => it.name == router.query("pattern")),
     flaw: try Flaw.from_name(try router.query("stitch")),
     column: try StitchNumber.of(try number_called("column")),
