@@ -28,7 +28,7 @@ claim before progress.record_pass(lesson) {
 // The ticks change in no other way, since `keep` claims to write only its own key.
 claim never uses Storage.set except [progress.record_pass, workbag.keep]
 
-// The steps change only in these three, each of which claims that it then saves them.
+// The history changes only in these three, each of which claims that it then saves it.
 claim never uses Attempt.make except [bench.make]
 claim never uses Attempt.take_back except [bench.take_back]
 claim never uses Attempt.start_over except [bench.start_over]

@@ -24,7 +24,7 @@ task follow_the_address {
   // Back and Forward can show this page again as it was, when another visit has done more since.
   loop {
     await Window.wait_for(["pageshow"])
-    if workbag.steps_of(address.exercise_name) != @current.steps { pick_up() }
+    if workbag.history_of(address.exercise_name) != @current.history { pick_up() }
   }
 }
 
@@ -34,10 +34,10 @@ fn pick_up() {
 }
 
 fn open_exercise() -> Attempt {
-  Attempt(address.exercise.setup, address.lesson, workbag.steps_of(address.exercise_name))
+  Attempt(address.exercise.setup, address.lesson, workbag.history_of(address.exercise_name))
 }
 
-fn save() { workbag.keep(address.exercise_name, @current.steps) }
+fn save() { workbag.keep(address.exercise_name, @current.history) }
 
 pub fn start_over() {
   claim after Attempt.start_over returned _ { workbag.keep called }

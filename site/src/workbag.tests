@@ -23,7 +23,7 @@ test "a last twist is still there after a reload" {
   expect tab.texts(css(".found"))[4] == "knit"
 }
 
-const last_steps: List<Text> = [
+const last_presses: List<Text> = [
   "Release a row", "Turn the work", "Hook from the rear", "Twist", "Pull row 10", "Pin the loop",
   "Onto the needle", "Undo", "Start over",
 ]
@@ -34,10 +34,10 @@ fn column_2(tab: BrowserTab) -> List<Text> {
   tab.texts(css(".facing, .found, .toolbox [aria-pressed=true]"))
 }
 
-// A later step would save this one too, and so hide a step that doesn't save.
-test "whichever kind of step comes last, a reload keeps it" {
+// A later change would save this one too, and so hide a change that doesn't save.
+test "whichever kind of change comes last, a reload keeps it" {
   set_time_limit(120s)
-  label = each(last_steps)
+  label = each(last_presses)
   (reloaded, left_open) = (open_tab("/?lesson=2"), open_tab("/?lesson=2"))
   start: List<Text> = ["Column 2", "Release a row", "Hook from the front"]
   click_each(reloaded, start + [label])
@@ -154,24 +154,24 @@ test "a finished repair that's picked up earns its tick only when it's checked" 
   expect tab.texts(css(".lesson.done")) == ["1"]
 }
 
-test "saved steps that can't be read or can't be made leave the swatch as it was found" {
-  (steps, is_readable) = each(
+test "a saved history that can't be read or can't be made leaves the swatch as it was found" {
+  (history, is_readable) = each(
     (`[{"make":["release",4]`, false),
     (`[{"make":["release",9]}]`, false),
     (`[{"make":[{"pull":7},4]}]`, true),
   )
   tab = open_blank_tab()
-  tab.store(:session, key_of("lesson 1"), `{"steps":` + steps + "}")
+  tab.store(:session, key_of("lesson 1"), `{"steps":` + history + "}")
   tab.visit("/")
   tab.click("Column 5")
   expect loose_rows(tab) == "7 8 9 10" and tab.is_enabled("Undo") == is_readable
 }
 
-// These steps left a purl on the right side in row 6. Made today, they would leave no stitch there.
+// These moves left a purl on the right side in row 6. Made today, they would leave no stitch there.
 test "a repair that was saved before the hook turned with the work is dropped" {
-  steps = `[{"make":[{"hook":"front"},3]},{"make":["turn",3]},{"make":[{"pull":5},3]}]`
+  history = `[{"make":[{"hook":"front"},3]},{"make":["turn",3]},{"make":[{"pull":5},3]}]`
   tab = open_blank_tab()
-  tab.store(:session, "knitting-rescue-repairs", `{"repairs":{"lesson 5":` + steps + "}}")
+  tab.store(:session, "knitting-rescue-repairs", `{"repairs":{"lesson 5":` + history + "}}")
   tab.visit("/?lesson=5")
   expect tab.is_disabled("Undo") and tab.is_disabled("Start over")
 }
@@ -242,4 +242,11 @@ test "the same knitting has the same repair in any order of entry, and other kni
   tab.type("Facing me", "The right side")
   tab.click("Rehearse it")
   expect tab.count(css(".stage .pin")) == 0 and tab.is_disabled("Undo")
+}
+
+test "a repair is stored under the key and the fields that it always had" {
+  tab = open_tab("/?lesson=2")
+  click_each(tab, ["Column 7", "Hook from the rear", "Start over"])
+  expect tab.stored(:session, "knitting-rescue-repairs-2/lesson 2")
+    == `{"steps":[{"make":[{"hook":"rear"},6]},"start_over"]}`
 }

@@ -8,8 +8,8 @@ import ./lessons
 pub data NoColumn {}
 
 // Something that changed the swatch, and that Undo can take back.
-pub type Step = make(Move, ColumnIndex) | start_over
-pub Step is Json
+pub type Change = make(Move, ColumnIndex) | start_over
+pub Change is Json
 
 pub type Attempt {
   // The lesson that a pass would tick. A rehearsal or a mystery has none.
@@ -19,23 +19,23 @@ pub type Attempt {
   // The column that the tools act on. Finding the right one is the learner's first job.
   pub readonly selected: ColumnIndex? = none,
   pub readonly is_debriefing: Bool = false,
-  pub readonly steps: List<Step>,
+  pub readonly history: List<Change>,
 }
-  // The steps tell the whole story, so they're all that Undo needs, and all that has to be saved.
-  claim @piece == outcome(@setup, @steps)
+  // The history tells the whole story, so it's all that Undo needs, and all that has to be saved.
+  claim @piece == outcome(@setup, @history)
 
-// With `steps`, this picks up an attempt where it was left.
-pub fn Attempt.new(setup: Setup, lesson: lessons.Number?, steps: [Step] = []) -> Attempt {
-  claim result.setup == setup and result.lesson == lesson and result.steps == steps
-  claim if steps.is_empty() { result.piece == Swatch(setup) and not result.can_undo() }
+// With a history, this picks up an attempt where it was left.
+pub fn Attempt.new(setup: Setup, lesson: lessons.Number?, history: [Change] = []) -> Attempt {
+  claim result.setup == setup and result.lesson == lesson and result.history == history
+  claim if history.is_empty() { result.piece == Swatch(setup) and not result.can_undo() }
   claim result.selected is none and not result.is_debriefing
 
-  Attempt { lesson, setup, piece: replay(setup, steps), steps }
+  Attempt { lesson, setup, piece: replay(setup, history), history }
 }
 
 // An attempt that's picked up again has the same swatch, down to the counts of what was undone.
-pub proof fn steps_bring_it_back(left: Attempt) {
-  claim Attempt(left.setup, left.lesson, left.steps).piece == left.piece
+pub proof fn history_brings_it_back(left: Attempt) {
+  claim Attempt(left.setup, left.lesson, left.history).piece == left.piece
 }
 
 pub fn Attempt.select(edit self, at: ColumnIndex) {
@@ -53,18 +53,18 @@ pub fn Attempt.make(edit self, move: Move) {
   claim succeeds
     == old ((@selected is not none or move == :turn) and @piece.refusal(move, at) is none)
   claim if fails { identical(self, old self) } else { @piece == after_move(old @piece, move, at) }
-  claim identical(self, Attempt { ..old self, piece: @piece, steps: @steps })
+  claim identical(self, Attempt { ..old self, piece: @piece, history: @history })
 
   // Undo brings back the whole swatch, with any loop that ran and the counts of what was undone.
   claim if succeeds { @can_undo() and @after_undo().piece == old @piece }
 
   // Any further Undo then does what it would have done, had this move not been made.
-  claim if succeeds { @after_undo().steps == old @steps }
+  claim if succeeds { @after_undo().history == old @history }
 
   if @selected is none and move != :turn { fail NoColumn {} }
   in_hand = @column_in_hand()
   @piece.make(move, in_hand)
-  @steps.push(:make(move, in_hand))
+  @history.push(:make(move, in_hand))
 }
 
 pub fn Attempt.start_over(edit self) {
@@ -73,9 +73,9 @@ pub fn Attempt.start_over(edit self) {
 
   // A slip of the finger costs nothing: if there was any work to lose, Undo brings it back.
   claim if @piece != old @piece { @can_undo() and @after_undo().piece == old @piece }
-  claim if @piece != old @piece { @after_undo().steps == old @steps }
+  claim if @piece != old @piece { @after_undo().history == old @history }
 
-  if not @is_as_found() { @steps.push(:start_over) }
+  if not @is_as_found() { @history.push(:start_over) }
   @piece = Swatch(@setup)
   @selected = none
   @is_debriefing = false
@@ -83,17 +83,17 @@ pub fn Attempt.start_over(edit self) {
 
 pub fn Attempt.is_as_found(self) -> Bool { @piece == Swatch(@setup) }
 
-pub fn Attempt.can_undo(self) -> Bool { not @steps.is_empty() }
+pub fn Attempt.can_undo(self) -> Bool { not @history.is_empty() }
 
-// Returns false if there's no step to take back.
+// Returns false if there's nothing to take back.
 pub fn Attempt.take_back(edit self) -> Bool {
   claim result == old @can_undo()
   claim if not result { identical(self, old self) }
-  claim if result { @steps == (old @steps)[..old @steps.size - 1] }
-  claim identical(self, Attempt { ..old self, piece: @piece, steps: @steps })
+  claim if result { @history == (old @history)[..old @history.size - 1] }
+  claim identical(self, Attempt { ..old self, piece: @piece, history: @history })
 
-  if @steps.pop() is none { return false }
-  @piece = replay(@setup, @steps)
+  if @history.pop() is none { return false }
+  @piece = replay(@setup, @history)
   true
 }
 
@@ -116,28 +116,28 @@ pub fn Attempt.keep_working(edit self) {
   @is_debriefing = false
 }
 
-fn replay(setup: Setup, steps: [Step]) -> Swatch {
-  claim result == outcome(setup, steps)
+fn replay(setup: Setup, history: [Change]) -> Swatch {
+  claim result == outcome(setup, history)
 
   var piece = Swatch(setup)
-  for done, step in steps {
-    // The swatch is what the steps so far make of a fresh one.
-    invariant piece == outcome(setup, steps[..done])
+  for done, change in history {
+    // The swatch is what the changes so far make of a fresh one.
+    invariant piece == outcome(setup, history[..done])
 
-    piece = after_step(piece, step, setup)
+    piece = after_change(piece, change, setup)
   }
 
   piece
 }
 
-spec fn outcome(setup: Setup, steps: [Step]) -> Swatch {
-  last = steps.last() else return Swatch(setup)
-  after_step(outcome(setup, steps[..steps.size - 1]), last, setup)
+spec fn outcome(setup: Setup, history: [Change]) -> Swatch {
+  last = history.last() else return Swatch(setup)
+  after_change(outcome(setup, history[..history.size - 1]), last, setup)
 }
 
-// Saved steps may have been altered, so one may be refused. It then changes nothing.
-fn after_step(take piece: Swatch, step: Step, setup: Setup) -> Swatch {
-  match step {
+// A saved history may have been altered, so a move may be refused. It then changes nothing.
+fn after_change(take piece: Swatch, change: Change, setup: Setup) -> Swatch {
+  match change {
     :make(move, at) => piece.make(move, at) catch _ {}
     :start_over => piece = Swatch(setup)
   }
