@@ -1,5 +1,5 @@
 import test_tabs { css, open_tab }
-import ./steps { click_each }
+import ./page_helpers { click_each }
 import ./visits { OnlyVisit, Visits }
 
 with test_tabs, Visits = OnlyVisit {}

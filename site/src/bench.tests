@@ -9,7 +9,7 @@ import ./rules/stitch { column_count, row_count }
 import ./rules/unraveling
 import ./rules/swatch { Swatch }
 import ./rules/verdict
-import ./steps { charted, click_each, loose_rows, ringed_rows }
+import ./page_helpers { charted, click_each, loose_rows, ringed_rows }
 import ./words/findings
 import ./visits { OnlyVisit, Visits }
 

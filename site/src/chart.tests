@@ -1,5 +1,5 @@
 import test_tabs { css }
-import ./steps { charted, open_with_every_fault }
+import ./page_helpers { charted, open_with_every_fault }
 import ./visits { OnlyVisit, Visits }
 
 with test_tabs, Visits = OnlyVisit {}

@@ -1,5 +1,5 @@
 import test_tabs { BrowserTab, css, open_blank_tab }
-import ./steps { charted, click_each, enter_mistakes, entered_mistakes, open_form }
+import ./page_helpers { charted, click_each, enter_mistakes, entered_mistakes, open_form }
 import ./visits { OnlyVisit, Visits }
 
 with test_tabs, Visits = OnlyVisit {}

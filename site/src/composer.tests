@@ -1,6 +1,6 @@
 import test_tabs { BrowserTab, css, open_tab, role, wait }
 import ./rules/column { Flaw }
-import ./steps {
+import ./page_helpers {
   click_each, enter_mistakes, entered_mistakes, loose_rows, open_form, rehearse_own_chart,
   three_mistakes,
 }

@@ -1,5 +1,5 @@
 import test_tabs { BrowserTab, css, open_tab }
-import ./steps { click_each, pull, release }
+import ./page_helpers { click_each, pull, rehearse, release }
 import ./visits { OnlyVisit, Visits }
 
 with test_tabs, Visits = OnlyVisit {}
@@ -128,7 +128,7 @@ fn checked_findings(tab: BrowserTab) -> List<Text> {
 
 test "a twisted stitch on the needle isn't to be released, and doing as I'm told wastes nothing" {
   set_time_limit(120s)
-  tab = steps.rehearse("1×1 rib", "right", [(6, "twisted", 0)])
+  tab = rehearse("1×1 rib", "right", [(6, "twisted", 0)])
   expect checked_findings(tab) == ["Twisted stitch in column 6, row 10", twist_now]
   click_each(tab, ["Column 6", "Hook from the rear", "Twist", "Onto the needle", "Check my repair"])
   expect summary(tab) == ["Mended, without a stitch wasted", "90 of 90", "9 of 9", "0 (0 needed)"]

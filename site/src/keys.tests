@@ -1,5 +1,5 @@
 import test_tabs { BrowserTab, css, open_tab }
-import ./steps { loose_rows }
+import ./page_helpers { loose_rows }
 import ./visits { OnlyVisit, Visits }
 
 with test_tabs, Visits = OnlyVisit {}

@@ -1,5 +1,5 @@
 import test_tabs { css, in_row }
-import ./steps { enter_mistakes, entered_mistakes, open_form }
+import ./page_helpers { enter_mistakes, entered_mistakes, open_form }
 import ./visits { OnlyVisit, Visits }
 
 with test_tabs, Visits = OnlyVisit {}

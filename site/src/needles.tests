@@ -1,5 +1,8 @@
 import test_tabs { BrowserTab, css, open_tab }
-import ./steps { Entry, click_each, enter_mistakes, open_form }
+import ./page_helpers {
+  Entry, click_each, enter_mistakes, loose_rows, open_form, rehearse, rehearse_own_chart, release,
+  three_mistakes,
+}
 import ./visits { OnlyVisit, Visits }
 
 with test_tabs, Visits = OnlyVisit {}
@@ -28,7 +31,7 @@ fn follow(tab: BrowserTab, listed: [Text]) -> List<Text> {
     in_hand = stitch
     match words[2..] {
       ["pin", ..] => tab.click("Pin the loop")
-      ["release", rows, _] => steps.release(tab, number(rows))
+      ["release", rows, _] => release(tab, number(rows))
       ["hook", .., side] => tab.click("Hook from the {side.replace(".", "")}")
       ["twist", ..] => tab.click("Twist")
       ["pull", _, nth, _, count, ..] => tab.click("Pull row {10 - number(count) + number(nth)}")
@@ -55,7 +58,7 @@ test "a stitch dropped in 2×2 rib is pinned and purled back up, and earns no ti
   tab.type("Pattern", "2×2 rib")
   enter_mistakes(tab, [(3, "dropped", 4)])
   click_each(tab, ["Rehearse it", "Column 3"])
-  expect steps.loose_rows(tab) == "7 8 9 10"
+  expect loose_rows(tab) == "7 8 9 10"
   listed = listed_steps(tab)
   expect listed == [
     "Stitch 3: pin the dropped loop.",
@@ -95,7 +98,7 @@ test "on the wrong side, the steps count from my right and call stitches as I se
 test "three mistakes in my own chart are mended from my right, once both loops are pinned" {
   set_time_limit(120s)
   tab = open_form()
-  steps.rehearse_own_chart(tab, steps.three_mistakes)
+  rehearse_own_chart(tab, three_mistakes)
   listed = listed_steps(tab)
   expect listed == [
     "Stitch 2: pin the dropped loop.",
@@ -132,9 +135,7 @@ test "three mistakes in my own chart are mended from my right, once both loops a
 
 test "each kind of mistake in the row on the needle has its steps" {
   set_time_limit(120s)
-  tab = steps.rehearse("1×1 rib", "right", [
-    (2, "twisted", 0), (4, "reversed", 0), (7, "dropped", 0),
-  ])
+  tab = rehearse("1×1 rib", "right", [(2, "twisted", 0), (4, "reversed", 0), (7, "dropped", 0)])
   listed = listed_steps(tab)
   expect listed == [
     "Stitch 7: pin the dropped loop.",
@@ -216,7 +217,7 @@ test "on the wrong side, the introduction ends with each stitch's column, shown,
     ),
     ("right", two, "as you see them."),
   )
-  tab = steps.rehearse("Garter stitch", side, entries)
+  tab = rehearse("Garter stitch", side, entries)
   click_each(tab, [offer, "Copy"])
   expect tab.copied() is some(copied) and copied.lines()[2].ends_with(ending)
   for is_printing in [false, true] {

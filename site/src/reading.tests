@@ -1,5 +1,5 @@
 import test_tabs { css, open_tab }
-import ./steps { click_each, pull }
+import ./page_helpers { click_each, pull }
 import ./visits { OnlyVisit, Visits }
 
 with test_tabs, Visits = OnlyVisit {}

@@ -1,6 +1,6 @@
 import random
 import test_tabs { BrowserTab, css, in_row, open_blank_tab, wait }
-import ./steps { Entry, click_each, entered_mistakes }
+import ./page_helpers { Entry, click_each, entered_mistakes, open_form }
 import ./visits { OnlyVisit, Visits }
 
 with test_tabs, Visits = OnlyVisit {}
@@ -129,7 +129,7 @@ test "a tap or a sideways drag sets either slider to each of its numbers" {
 
 test "a mouse sets a slider as soon as it's pressed, and drags it until it's let go" {
   set_time_limit(120s)
-  tab = steps.open_form()
+  tab = open_form()
   tab.focus(stitches)
   width = tab.bounding_box(stitches).width
   tab.point_at(stitches, width * 0.02, 12.0)
@@ -155,7 +155,7 @@ fn press_each(tab: BrowserTab, slider: Str, keys: [Str]) -> Text {
 
 test "on either side, the left arrow counts more stitches from the right, and moves the mistake left" {
   set_time_limit(120s)
-  tab = steps.open_form()
+  tab = open_form()
   tab.type("Facing me", each("The right side", "The wrong side"))
   middle = ladder_x(tab)
   expect press_each(tab, stitches, ["left", "left", "left"]) == "8"
@@ -170,7 +170,7 @@ test "on either side, the left arrow counts more stitches from the right, and mo
 
 test "on every slider, the arrows go where the mouse would, and up is always more" {
   set_time_limit(120s)
-  tab = steps.open_form()
+  tab = open_form()
   slider = each(rows, stitches)
   tab.focus(slider)
   width = tab.bounding_box(slider).width

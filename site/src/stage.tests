@@ -1,5 +1,5 @@
 import test_tabs { css, open_tab }
-import ./steps { click_each, open_with_every_fault, ringed_rows }
+import ./page_helpers { click_each, open_with_every_fault, ringed_rows }
 import ./visits { OnlyVisit, Visits }
 
 with test_tabs, Visits = OnlyVisit {}

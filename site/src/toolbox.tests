@@ -1,5 +1,5 @@
 import test_tabs { css, open_tab }
-import ./steps { click_each, commentary, drawn_bumps, loose_rows, pull, release }
+import ./page_helpers { click_each, commentary, drawn_bumps, loose_rows, pull, release }
 import ./visits { OnlyVisit, Visits }
 
 with test_tabs, Visits = OnlyVisit {}

@@ -1,7 +1,7 @@
 // Mistakes in the row on the needle, from the form to the debrief.
 import test_tabs { BrowserTab, css, wait }
 import ./picture/plies
-import ./steps { click_each, loose_rows, rehearse }
+import ./page_helpers { click_each, enter_mistakes, loose_rows, open_form, rehearse }
 import ./visits { OnlyVisit, Visits }
 
 with test_tabs, Visits = OnlyVisit {}
@@ -40,11 +40,11 @@ fn top_yarn(tab: BrowserTab, picture: Str, column: Int) -> List<Text?> {
 
 test "the preview shows each kind of mistake in row 10, as the rehearsal then does" {
   set_time_limit(120s)
-  tab = steps.open_form()
+  tab = open_form()
   tab.type("Facing me", each("The right side", "The wrong side"))
   var previewed = List<List<Text?>>()
   for (flaw, down) in [("twisted", 3), ("twisted", 0), ("reversed", 0), ("dropped", 0)] {
-    steps.enter_mistakes(tab, [(5, flaw, down)])
+    enter_mistakes(tab, [(5, flaw, down)])
     yarn = top_yarn(tab, ".preview", 5)
     expect not previewed.has(yarn)
     previewed.push(yarn)

@@ -1,5 +1,7 @@
 import test_tabs { BrowserTab, css, open_blank_tab, open_tab, role }
-import ./steps { click_each, commentary, loose_rows, pull, release }
+import ./page_helpers {
+  click_each, commentary, loose_rows, open_form, pull, rehearse_own_chart, release, three_mistakes,
+}
 import ./visits { OnlyVisit, Visits }
 
 with test_tabs, Visits = OnlyVisit {}
@@ -228,10 +230,10 @@ test "a repair that was saved under a rehearsal's first link is found by either 
 
 test "the same knitting has the same repair in any order of entry, and other knitting doesn't" {
   set_time_limit(120s)
-  tab = steps.open_form()
-  steps.rehearse_own_chart(tab, steps.three_mistakes)
+  tab = open_form()
+  rehearse_own_chart(tab, three_mistakes)
   click_each(tab, ["Column 8", "Pin the loop", "Lesson 1: The dropped stitch", "Your own mistake"])
-  steps.rehearse_own_chart(tab, steps.three_mistakes.reversed())
+  rehearse_own_chart(tab, three_mistakes.reversed())
   tab.click("Column 8")
   expect commentary(tab) == "Column 8 has its live loop in row 7, on a pin."
   click_each(tab, ["Your own mistake", "Purl in column 1, row 1", "Rehearse it"])
