@@ -205,7 +205,7 @@ yarn, whose edges are mended differently. Three things that they all rely on are
 - Two rehearsals' repairs are saved under the same name exactly when they have the same chart, side and
   mistakes.
 
-**The steps** (rules/directions.stet and walkthrough.stet)
+**The steps** (rules/steps.stet and steps_plan.stet)
 
 - For any chart, side and mistakes, following the steps passes, with every loop on the needle, no move
   refused, no loop running and no stitch wasted. Each pull takes the lowest loose strand, and makes the

@@ -39,5 +39,5 @@ button.advised { outline: 3px solid #3d9bea; outline-offset: 1px }
   html, body { background: #fff }
 
   /* The steps for one's needles come last, and are printed without all that's before them. */
-  .page > :has(~ .worksheet) { display: none }
+  .page > :has(~ .steps-dialog) { display: none }
 }

@@ -20,7 +20,7 @@ PRESS_PRINT = """async () => {
     button(name).click();
   }
   await new Promise(done => setTimeout(done, 500));
-  return [times, document.querySelectorAll(".worksheet li").length];
+  return [times, document.querySelectorAll(".steps-dialog li").length];
 }"""
 
 

@@ -8,10 +8,10 @@ import ./course/attempt { Attempt }
 import ./debrief { Debrief }
 import ./keys
 import ./masthead { Masthead }
-import ./needles
 import ./progress
 import ./reading { Reading }
 import ./stage { Commentary, Stage }
+import ./steps_dialog { StepsDialog }
 import ./toolbox { Toolbox }
 import ./visits { BrowserVisits, Visits }
 import ./workbag
@@ -48,6 +48,6 @@ view Page() {
     </main>
     <toasts.ToastList/>
     <tooltips.Tooltips/>
-    <needles.Steps/>
+    <StepsDialog/>
   </div>
 }

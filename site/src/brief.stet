@@ -3,7 +3,7 @@ import browser { window }
 import widgets/toasts
 import ./address
 import ./course/lessons
-import ./needles
+import ./steps_dialog
 
 pub view Brief() {
   <section class="brief">
@@ -15,7 +15,7 @@ pub view Brief() {
       <small>"Lesson {number} of {lessons.count}"</small>
     } else {
       <div class="offers">
-        <needles.Offer/>
+        <steps_dialog.Offer/>
         <button class="small" on.click={copy_link()}>"Copy a link to this"</button>
       </div>
     }

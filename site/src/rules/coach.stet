@@ -1,4 +1,4 @@
-// Works out the next step toward a finished repair, from whatever state the swatch is in.
+// Works out the next move toward a finished repair, from whatever state the swatch is in.
 import ./stitch { ColumnIndex, Side, Stitch, column_count, row_count }
 import ./swatch { Move, Swatch }
 import ./unraveling

@@ -12,7 +12,7 @@ const rib_link = "/?pattern=rib&stitch=twisted&column=5&down=4"
 
 fn listed_steps(tab: BrowserTab) -> List<Text> {
   tab.click(offer)
-  listed = tab.texts(css(".worksheet ol li"))
+  listed = tab.texts(css(".steps-dialog ol li"))
   tab.click("Close")
   listed
 }
@@ -198,7 +198,7 @@ test "copied or printed, the steps give the side and the edge warning, and nothi
   tab.set_printing(true)
   for words in ["the wrong side facing you", "A real edge comes undone", "Stitch 9: put the loop"] {
     expect tab.copied() is some(copied) and copied.contains(words)
-    expect tab.has_text(css(".worksheet"), words)
+    expect tab.has_text(css(".steps-dialog"), words)
   }
 
   expect tab.texts(css("h1, h2, button, .commentary, .toast")) == [offer]
@@ -222,7 +222,7 @@ test "on the wrong side, the introduction ends with each stitch's column, shown,
   expect tab.copied() is some(copied) and copied.lines()[2].ends_with(ending)
   for is_printing in [false, true] {
     tab.set_printing(is_printing)
-    expect tab.texts(css(".worksheet p"))[0].ends_with(ending)
+    expect tab.texts(css(".steps-dialog p"))[0].ends_with(ending)
   }
 }
 
@@ -238,5 +238,7 @@ test "keys don't reach the swatch from the steps, and going Back closes them" {
   tab.press("d")
   tab.back()
   tab.forward()
-  expect not tab.is_visible(css(".worksheet")) and tab.is_enabled(offer) and tab.is_disabled("Undo")
+  expect not tab.is_visible(css(".steps-dialog"))
+    and tab.is_enabled(offer)
+    and tab.is_disabled("Undo")
 }

@@ -1,23 +1,23 @@
-// Puts the directions for real knitting into words, to be shown, copied or printed.
+// Puts the steps for real knitting into words, to be shown, copied or printed.
 import ../course/own { OwnKnitting }
 import ../course/practice
-import ../rules/directions
+import ../rules/steps { Step }
+import ../rules/steps_plan
 import ../rules/stitch { number_of }
 import ../rules/swatch { Setup }
-import ../rules/walkthrough { Direction }
 
 pub const title = "Steps for my needles"
 
-pub data Worksheet { introduction: Text, warning: Text?, steps: List<Text> }
+pub data StepsText { introduction: Text, warning: Text?, sentences: List<Text> }
 
-pub fn of(knitting: OwnKnitting) -> Worksheet {
+pub fn of(knitting: OwnKnitting) -> StepsText {
   setup = knitting.setup()
-  Worksheet {
+  StepsText {
     introduction: "{practice.summary(setup)} Hold the work with the {setup.facing.label} facing you, "
       + "and don’t turn it. Count stitches from your right, dropped ones included, and strands from "
       + "the lowest. Knit and purl are as you see them.{columns_on_the_swatch(setup)}",
     warning: practice.warning_for(setup),
-    steps: directions.of(setup).map(sentence),
+    sentences: steps_plan.of(setup).map(sentence),
   }
 }
 
@@ -33,8 +33,8 @@ fn columns_on_the_swatch(setup: Setup) -> Text {
   " On the swatch, {listed}."
 }
 
-fn sentence(direction: Direction) -> Text {
-  "Stitch {direction.stitch}: " + match direction.action {
+fn sentence(step: Step) -> Text {
+  "Stitch {step.stitch}: " + match step.action {
     :pin => "pin the dropped loop."
     :release(rows) => "release {rows.with_noun("row", "rows")}."
     :hook(side) => "hook the loop from the {side.name}."
@@ -44,9 +44,9 @@ fn sentence(direction: Direction) -> Text {
   }
 }
 
-pub fn Worksheet.as_text(self) -> Text {
+pub fn StepsText.to_copy(self) -> Text {
   var text = "{title}\n\n{@introduction}\n\n"
   if @warning is some(warning) { text.add("{warning}\n\n") }
-  for place, step in @steps { text.add("{place + 1}. {step}\n") }
+  for place, words in @sentences { text.add("{place + 1}. {words}\n") }
   text
 }

@@ -23,10 +23,10 @@ expect ending(:wrong, [2, 9, 3])
 test "on the wrong side, just the stitches that have steps are matched to their columns" (
   knitting: OwnKnitting,
 ) {
-  sheet = of(knitting)
+  text = of(knitting)
   for stitch in 1..=9 {
-    has_steps = sheet.steps.any(it => it.starts_with("Stitch {stitch}:"))
-    expect sheet.introduction.contains("stitch {stitch} is column {10 - stitch}")
+    has_steps = text.sentences.any(it => it.starts_with("Stitch {stitch}:"))
+    expect text.introduction.contains("stitch {stitch} is column {10 - stitch}")
       == (has_steps and knitting.facing == :wrong)
   }
 }

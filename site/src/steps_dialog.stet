@@ -1,11 +1,11 @@
-// The steps to take to one's needles. They're for the knitting as it was described, so this doesn't
+// Shows the steps for one's needles. They're for the knitting as it was described, so this doesn't
 // look at the repair that's on the bench.
 import icons { Icon }
 import widgets/dialog
 import widgets/toasts
 import ./address
 import ./course/own { OwnKnitting }
-import ./words/worksheet
+import ./words/steps_text
 
 var is_open = false
 
@@ -17,33 +17,33 @@ task follow_the_address {
 
 pub view Offer() {
   if address.own_knitting is none { return }
-  <button class="small" on.click={@is_open = true}>{worksheet.title}</button>
+  <button class="small" on.click={@is_open = true}>{steps_text.title}</button>
 }
 
-pub view Steps() {
+pub view StepsDialog() {
   if @is_open and address.own_knitting is some(knitting) {
-    <Sheet knitting={knitting} on.close={@is_open = false}/>
+    <Contents knitting={knitting} on.close={@is_open = false}/>
   }
 }
 
-view Sheet(knitting: OwnKnitting, on.close) {
-  live sheet = worksheet.of(knitting)
+view Contents(knitting: OwnKnitting, on.close) {
+  live words = steps_text.of(knitting)
 
-  <dialog.Dialog class="worksheet" aria-label={worksheet.title} on.close={on.close()}>
+  <dialog.Dialog class="steps-dialog" aria-label={steps_text.title} on.close={on.close()}>
     <header>
-      <h2>{worksheet.title}</h2>
+      <h2>{steps_text.title}</h2>
       <div class="buttons">
-        <button on.click={copy_steps(@sheet.as_text())}>
+        <button on.click={copy_steps(@words.to_copy())}>
           <Icon name={icons.clipboard_copy}/>"Copy"
         </button>
         <button on.click={Window.print()}><Icon name={icons.printer}/>"Print"</button>
         <button on.click={on.close()}>"Close"</button>
       </div>
     </header>
-    <p>{@sheet.introduction}</p>
-    if @sheet.warning is some(warning) { <p class="alert warning">{warning}</p> }
+    <p>{@words.introduction}</p>
+    if @words.warning is some(warning) { <p class="alert warning">{warning}</p> }
     <ol>
-      for place, step in @sheet.steps key place { <li>{step}</li> }
+      for place, sentence in @words.sentences key place { <li>{sentence}</li> }
     </ol>
   </dialog.Dialog>
 }

@@ -1,4 +1,6 @@
-// Directions for someone who's holding the work, and what following them exactly does to a swatch.
+// The steps that someone takes on their own needles, and what following them exactly does to a
+// swatch. steps_plan.stet works them out, words/steps_text.stet puts them into words, and
+// steps_dialog.stet shows them.
 import ./stitch { ColumnIndex, Kind, Row, Side, StitchNumber, column_of, row_count }
 import ./swatch { Move, Swatch }
 
@@ -12,40 +14,38 @@ pub type Action =
   | pull(number: Int, count: Int, kind: Kind)
   | needle
 
-pub data Direction { stitch: StitchNumber, action: Action }
+pub data Step { stitch: StitchNumber, action: Action }
 
-// Some directions, and the swatch that they've led to so far.
-pub type Walkthrough {
+// Some steps, and the swatch that they've led to so far.
+pub type StepsSoFar {
   pub readonly start: Swatch,
-  pub readonly directions: List<Direction>,
+  pub readonly steps: List<Step>,
   pub readonly piece: Swatch,
 }
-  claim outcome(@start, @directions) == @piece
+  claim outcome(@start, @steps) == @piece
 
-pub fn Walkthrough.new(start: Swatch) -> Walkthrough {
-  Walkthrough { start, directions: [], piece: start }
+pub fn StepsSoFar.new(start: Swatch) -> StepsSoFar { StepsSoFar { start, steps: [], piece: start } }
+
+pub fn StepsSoFar.add(edit self, stitch: StitchNumber, action: Action) {
+  proved require can_follow(@piece, Step { stitch, action })
+
+  step = Step { stitch, action }
+  @piece = follow(@piece, step)
+  @steps.push(step)
 }
 
-pub fn Walkthrough.add(edit self, stitch: StitchNumber, action: Action) {
-  proved require can_follow(@piece, Direction { stitch, action })
-
-  direction = Direction { stitch, action }
-  @piece = follow(@piece, direction)
-  @directions.push(direction)
-}
-
-// This is none if any of the directions can't be followed when its turn comes.
-pub spec fn outcome(start: Swatch, directions: [Direction]) -> Swatch? {
-  last = directions.last() else return start
-  piece = try outcome(start, directions[..directions.size - 1])
+// This is none if any of the steps can't be followed when its turn comes.
+pub spec fn outcome(start: Swatch, steps: [Step]) -> Swatch? {
+  last = steps.last() else return start
+  piece = try outcome(start, steps[..steps.size - 1])
   if can_follow(piece, last) { follow(piece, last) } else { none }
 }
 
 // No move is refused. A pull takes the lowest loose strand, and makes the stitch that it says.
-spec fn can_follow(piece: Swatch, direction: Direction) -> Bool {
-  at = column_of(direction.stitch, piece.facing)
+spec fn can_follow(piece: Swatch, step: Step) -> Bool {
+  at = column_of(step.stitch, piece.facing)
   height = piece.columns[at].stitches.size
-  match direction.action {
+  match step.action {
     :release(rows) => 0 < rows < height
     :pull(number, count, kind) => 1 <= number <= count
       and count - number + 1 == row_count - height
@@ -58,9 +58,9 @@ spec fn can_follow(piece: Swatch, direction: Direction) -> Bool {
   }
 }
 
-fn follow(take piece: Swatch, direction: Direction) -> Swatch {
-  at = column_of(direction.stitch, piece.facing)
-  match direction.action {
+fn follow(take piece: Swatch, step: Step) -> Swatch {
+  at = column_of(step.stitch, piece.facing)
+  match step.action {
     :pin => make(edit piece, :pin, at)
     :release(rows) => release(edit piece, at, rows)
     :hook(side) => make(edit piece, :hook(side), at)
@@ -94,7 +94,7 @@ fn release(edit piece: Swatch, at: ColumnIndex, rows: Int) {
 }
 
 fn make(edit piece: Swatch, move: Move, at: ColumnIndex) {
-  piece.make(move, at) catch _ { panic("only a direction that can be followed is added") }
+  piece.make(move, at) catch _ { panic("only a step that can be followed is added") }
 }
 
 // No other loop would run if this column were worked.

@@ -4,9 +4,9 @@ import ./stitch { Side, StitchNumber, column_count, column_of, number_of, row_co
 import ./swatch { Setup, Swatch }
 import ./unraveling { sound_height }
 import ./verdict
-import ./walkthrough { Direction, Walkthrough, is_free_to_work, is_work_in, outcome }
+import ./steps { Step, StepsSoFar, is_free_to_work, is_work_in, outcome }
 
-pub fn of(setup: Setup) -> List<Direction> {
+pub fn of(setup: Setup) -> List<Step> {
   proved require not setup.is_front_only
 
   // Following them exactly passes, with no move refused, no loop running and no stitch wasted.
@@ -19,66 +19,67 @@ pub fn of(setup: Setup) -> List<Direction> {
     }
 
   start = Swatch(setup)
-  var walk = Walkthrough(start)
+  var so_far = StepsSoFar(start)
   for stitch in 1..=column_count {
-    invariant walk.start == start and has_got_to(start, walk.piece, stitch - 1, 0)
+    invariant so_far.start == start and has_got_to(start, so_far.piece, stitch - 1, 0)
 
-    if walk.piece.columns[column_of(stitch, setup.facing)].hold == :nothing {
-      walk.add(stitch, :pin)
+    if so_far.piece.columns[column_of(stitch, setup.facing)].hold == :nothing {
+      so_far.add(stitch, :pin)
     }
   }
 
   for stitch in 1..=column_count {
-    invariant walk.start == start and has_got_to(start, walk.piece, column_count, stitch - 1)
+    invariant so_far.start == start and has_got_to(start, so_far.piece, column_count, stitch - 1)
 
     at = column_of(stitch, setup.facing)
-    if walk.piece.columns[at].stitches != setup.pattern.column(at) { mend(edit walk, stitch) }
-    if walk.piece.columns[at].hold != :needle { walk.add(stitch, :needle) }
+    if so_far.piece.columns[at].stitches != setup.pattern.column(at) { mend(edit so_far, stitch) }
+    if so_far.piece.columns[at].hold != :needle { so_far.add(stitch, :needle) }
   }
 
-  walk.directions
+  so_far.steps
 }
 
 // Makes a column match the pattern, and leaves its loop on the hook.
-fn mend(edit walk: Walkthrough, stitch: StitchNumber) {
-  spec before = old walk.piece
+fn mend(edit so_far: StepsSoFar, stitch: StitchNumber) {
+  spec before = old so_far.piece
   spec place = column_of(stitch, before.facing)
   spec chain = before.columns[place].stitches
   spec sound = sound_height(chain, before.pattern.column(place))
   proved require not before.is_front_only and before.columns.all(it => it.is_secured())
   proved require 1 <= sound and chain != before.pattern.column(place)
-  claim walk.start == old walk.start and is_work_in(place, before, walk.piece)
-  claim walk.piece.columns[place].stitches == before.pattern.column(place)
-  claim walk.piece.columns[place].hold == :hook
-  claim walk.piece.columns[place].unraveled == before.columns[place].unraveled + chain.size - sound
+  claim so_far.start == old so_far.start and is_work_in(place, before, so_far.piece)
+  claim so_far.piece.columns[place].stitches == before.pattern.column(place)
+  claim so_far.piece.columns[place].hold == :hook
+  claim so_far.piece.columns[place].unraveled
+    == before.columns[place].unraveled + chain.size - sound
 
-  at = column_of(stitch, walk.piece.facing)
-  wanted = walk.piece.pattern.column(at)
-  first = sound_height(walk.piece.columns[at].stitches, wanted)
-  unsound = walk.piece.columns[at].stitches.size - first
-  if unsound > 0 { walk.add(stitch, :release(unsound)) }
+  at = column_of(stitch, so_far.piece.facing)
+  wanted = so_far.piece.pattern.column(at)
+  first = sound_height(so_far.piece.columns[at].stitches, wanted)
+  unsound = so_far.piece.columns[at].stitches.size - first
+  if unsound > 0 { so_far.add(stitch, :release(unsound)) }
 
   for row in first..row_count {
-    invariant walk.start == old walk.start and is_work_in(at, before, walk.piece)
-    invariant walk.piece.columns[at].unraveled == before.columns[at].unraveled + unsound
-    invariant walk.piece.columns[at].stitches
+    invariant so_far.start == old so_far.start and is_work_in(at, before, so_far.piece)
+    invariant so_far.piece.columns[at].unraveled == before.columns[at].unraveled + unsound
+    invariant so_far.piece.columns[at].stitches
       == if row == first { chain[..first] } else { wanted[..row] }
-    invariant row == first or walk.piece.columns[at].hold == :hook
+    invariant row == first or so_far.piece.columns[at].hold == :hook
 
-    kind = wanted[row].seen_from(walk.piece.facing)
+    kind = wanted[row].seen_from(so_far.piece.facing)
     side: Side = if kind == :knit { :front } else { :rear }
-    if walk.piece.columns[at].hold != :hook or walk.piece.hook_side != side {
-      walk.add(stitch, :hook(side))
+    if so_far.piece.columns[at].hold != :hook or so_far.piece.hook_side != side {
+      so_far.add(stitch, :hook(side))
     }
 
-    if walk.piece.columns[at].live_loop().is_twisted { walk.add(stitch, :twist) }
-    walk.add(stitch, :pull(row - first + 1, row_count - first, kind))
+    if so_far.piece.columns[at].live_loop().is_twisted { so_far.add(stitch, :twist) }
+    so_far.add(stitch, :pull(row - first + 1, row_count - first, kind))
   }
 
   // A twisted stitch on the needle has no strand above it, so either side would do.
   if first == row_count {
-    walk.add(stitch, :hook(:front))
-    walk.add(stitch, :twist)
+    so_far.add(stitch, :hook(:front))
+    so_far.add(stitch, :twist)
   }
 }
 

@@ -3,11 +3,11 @@ import ./pattern { Named, Pattern }
 import ./stitch { ColumnIndex, Face }
 import ./swatch { Mistake }
 
-// Does what a knitter would, knowing only the directions and what's in front of them. A move that's
+// Does what a knitter would, knowing only the steps and what's in front of them. A move that's
 // refused fails the test.
-fn knit_along(edit swatch: Swatch, direction: Direction) {
-  at = if swatch.facing == :right { direction.stitch - 1 } else { 9 - direction.stitch }
-  match direction.action {
+fn knit_along(edit swatch: Swatch, step: Step) {
+  at = if swatch.facing == :right { step.stitch - 1 } else { 9 - step.stitch }
+  match step.action {
     :pin => swatch.make(:pin, at)
     :release(rows) => for _ in 0..rows { swatch.make(:release, at) }
     :hook(side) => swatch.make(:hook(side), at)
@@ -24,16 +24,16 @@ fn knit_along(edit swatch: Swatch, direction: Direction) {
 
 fn expect_mended(setup: Setup) {
   var swatch = Swatch(setup)
-  for direction in of(setup) { knit_along(edit swatch, direction) }
+  for step in of(setup) { knit_along(edit swatch, step) }
   expect verdict.passes(swatch) and unraveling.total_unnecessary(swatch) == 0
   expect swatch.columns.all(it => it.ran == 0 and it.hold == :needle)
 }
 
-test "the directions mend any knitting, with no run and no waste" (setup: Setup) {
+test "the steps mend any knitting, with no run and no waste" (setup: Setup) {
   expect_mended(Setup { ..setup, is_front_only: false })
 }
 
-test "the directions mend nine mistakes of every kind and depth, on either side" {
+test "the steps mend nine mistakes of every kind and depth, on either side" {
   (row, first_flaw) = (each(1..=9), each(0..3))
   mistakes = List.filled_by(column_count, column => Mistake {
     flaw: Flaw.all[(first_flaw + column) % 3],
@@ -47,9 +47,9 @@ test "the directions mend nine mistakes of every kind and depth, on either side"
 test "the dropped loops are pinned first, and then each stitch is mended from right to left" (
   setup: Setup,
 ) {
-  directions = of(Setup { ..setup, is_front_only: false })
-  pins = directions.filter(it => it.action == :pin).map(it => it.stitch)
-  rest = directions[pins.size..]
+  steps = of(Setup { ..setup, is_front_only: false })
+  pins = steps.filter(it => it.action == :pin).map(it => it.stitch)
+  rest = steps[pins.size..]
   expect pins.size == Swatch(setup).columns.count(it => it.hold == :nothing)
   expect pins == pins.sorted() and rest.all(it => it.action != :pin)
   expect rest == rest.sorted_by(it => it.stitch)
