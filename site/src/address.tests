@@ -1,5 +1,5 @@
 import test_tabs { BrowserTab, css, open_blank_tab, open_tab, wait }
-import ./page_helpers { click_each }
+import ./page_helpers { check_repair, click_each }
 import ./visits { OnlyVisit, Visits }
 
 with test_tabs, Visits = OnlyVisit {}
@@ -134,6 +134,5 @@ test "the first links still open the same swatches" {
   tab = open_tab(link)
   expect tab.name_of(css(".pattern-chart")) == "Chart of the pattern, {pattern}"
   expect tab.texts(css(".facing b")) == ["the {facing} side"]
-  tab.click("Check my repair")
-  expect tab.texts(css(".findings b")).filter(it => not it.starts_with("Unsecured")) == [fault]
+  expect check_repair(tab).titles().filter(it => not it.starts_with("Unsecured")) == [fault]
 }

@@ -1,8 +1,8 @@
 import test_tabs { BrowserTab, css, open_tab, role, wait }
 import ./rules/column { Flaw }
 import ./page_helpers {
-  click_each, enter_mistakes, entered_mistakes, loose_rows, open_form, rehearse_own_chart,
-  three_mistakes,
+  check_repair, click_each, enter_mistakes, entered_mistakes, loose_rows, open_form,
+  rehearse_own_chart, three_mistakes,
 }
 import ./visits { OnlyVisit, Visits }
 
@@ -23,8 +23,7 @@ test "a described mistake is set up, and its link opens the same swatch for some
   expect tab.copied() is some(copied) and copied.starts_with("http") and copied.ends_with(link)
 
   friend = open_tab(link, browser: "friend")
-  friend.click("Check my repair")
-  expect friend.texts(css(".findings b")) == ["Twisted stitch in column 9, row 2"]
+  expect check_repair(friend).titles() == ["Twisted stitch in column 9, row 2"]
   expect friend.count(css(".pattern-chart .purl")) == 45
 }
 
@@ -100,9 +99,9 @@ test "on the wrong side, stitches count from my right, and changing the side kee
   expect tab.value("Facing me") == "wrong" and entered_mistakes(tab) == [(3, "reversed", 3)]
   tab.type("Facing me", "The right side")
   expect tab.value("Pattern") == "garter" and entered_mistakes(tab) == [(7, "reversed", 3)]
-  click_each(tab, ["Rehearse it", "Check my repair"])
+  tab.click("Rehearse it")
+  expect check_repair(tab).titles() == ["Reversed stitch in column 7, row 7"]
   expect tab.texts(css(".facing b")) == ["the right side"]
-  expect tab.texts(css(".findings b")) == ["Reversed stitch in column 7, row 7"]
   expect tab.count(css(".pattern-chart .purl")) == 45
 }
 
@@ -118,11 +117,6 @@ test "the preview is the swatch that the rehearsal begins with" {
   expect previewed is not none and tab.attribute(css(".stage {loop_yarn}"), "d") == previewed
 }
 
-fn checked(tab: BrowserTab) -> List<Text> {
-  tab.click("Check my repair")
-  tab.texts(css(".facing b, .figures div:first-child dd, .findings b"))
-}
-
 test "my own chart, side and mistakes are rehearsed, and their link opens them for someone else" {
   set_time_limit(120s)
   tab = open_form()
@@ -130,9 +124,10 @@ test "my own chart, side and mistakes are rehearsed, and their link opens them f
   tab.click("Copy a link to this")
   link = "/?{(tab.copied() else "").cut('?').1 else ""}"
   friend = open_tab(link, browser: "friend")
-  expect checked(each(tab, friend)) == [
-    "the wrong side",
-    "84 of 90",
+  either = each(tab, friend)
+  said = check_repair(either)
+  expect either.texts(css(".facing b")) == ["the wrong side"] and said.summary[1] == "84 of 90"
+  expect said.titles() == [
     "Unsecured loop in column 2",
     "Unsecured loop in column 8",
     "Loose strands in column 2, rows 9 and 10",

@@ -27,6 +27,36 @@ pub fn commentary(tab: BrowserTab) -> Text { tab.texts(css(".commentary")).join(
 
 pub fn loose_rows(tab: BrowserTab) -> Text { tab.texts(css(".row-chip.loose")).join(" ") }
 
+// What the debrief says. Its summary is the headline and then the three figures, and each finding
+// is a title and a sentence.
+pub data DebriefText { summary: List<Text>, findings: List<(Text, Text)> }
+
+pub fn DebriefText.titles(self) -> List<Text> { @findings.map(it => it.0) }
+
+// Presses "Check my repair", and leaves the debrief open.
+pub fn check_repair(tab: BrowserTab) -> DebriefText {
+  tab.click("Check my repair")
+  (titles, sentences) = (tab.texts(css(".findings b")), tab.texts(css(".findings span")))
+  expect titles.size == sentences.size
+  DebriefText {
+    summary: tab.texts(css(".debrief h3, .figures dd")),
+    findings: List.filled_by(titles.size, at => (titles[at], sentences[at])),
+  }
+}
+
+// The debrief of a repair that passes with no waste, and with every loop on the needle.
+pub fn tidy(undone: Int) -> DebriefText {
+  DebriefText {
+    summary: [
+      "Mended, without a stitch wasted",
+      "90 of 90",
+      "9 of 9",
+      "{undone} ({undone} needed)",
+    ],
+    findings: [],
+  }
+}
+
 // Reads the purl bumps off the drawing itself, for a column whose middle is at `x`. A bump is the
 // yarn of the row below, crossing that middle at the front of the fabric.
 pub fn drawn_bumps(tab: BrowserTab, column: Int, x: F64) -> List<Int> {

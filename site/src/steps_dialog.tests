@@ -1,7 +1,7 @@
 import test_tabs { BrowserTab, css, open_tab }
 import ./page_helpers {
-  Entry, click_each, enter_mistakes, loose_rows, open_form, rehearse, rehearse_own_chart, release,
-  three_mistakes,
+  DebriefText, Entry, check_repair, click_each, enter_mistakes, loose_rows, open_form, rehearse,
+  rehearse_own_chart, release, three_mistakes, tidy,
 }
 import ./visits { OnlyVisit, Visits }
 
@@ -18,7 +18,7 @@ fn listed_steps(tab: BrowserTab) -> List<Text> {
 }
 
 // Presses the buttons that the words call for, and checks the repair.
-fn follow(tab: BrowserTab, listed: [Text]) -> List<Text> {
+fn follow(tab: BrowserTab, listed: [Text]) -> DebriefText {
   is_wrong_side = tab.texts(css(".facing b")) == ["the wrong side"]
   var in_hand = 0
   for step in listed {
@@ -42,15 +42,10 @@ fn follow(tab: BrowserTab, listed: [Text]) -> List<Text> {
     expect tab.count(css(".tone-caution")) == 0
   }
 
-  tab.click("Check my repair")
-  tab.texts(css(".debrief h3, .figures dd"))
+  check_repair(tab)
 }
 
 fn number(word: Str) -> Int { word.to_int() else panic("{word} should be a number") }
-
-fn mended(undone: Int) -> List<Text> {
-  ["Mended, without a stitch wasted", "90 of 90", "9 of 9", "{undone} ({undone} needed)"]
-}
 
 test "a stitch dropped in 2×2 rib is pinned and purled back up, and earns no tick" {
   set_time_limit(120s)
@@ -69,7 +64,7 @@ test "a stitch dropped in 2×2 rib is pinned and purled back up, and earns no ti
     "Stitch 3: pull strand 4 of 4 through as a purl.",
     "Stitch 3: put the loop onto the needle.",
   ]
-  expect follow(tab, listed) == mended(0) and tab.count(css(".lesson.done")) == 0
+  expect follow(tab, listed) == tidy(0) and tab.count(css(".lesson.done")) == 0
 }
 
 test "on the wrong side, the steps count from my right and call stitches as I see them" {
@@ -92,7 +87,7 @@ test "on the wrong side, the steps count from my right and call stitches as I se
     "Stitch 3: pull strand 4 of 4 through as a knit.",
     "Stitch 3: put the loop onto the needle.",
   ]
-  expect follow(tab, listed) == mended(4)
+  expect follow(tab, listed) == tidy(4)
 }
 
 test "three mistakes in my own chart are mended from my right, once both loops are pinned" {
@@ -130,7 +125,7 @@ test "three mistakes in my own chart are mended from my right, once both loops a
   before = tab.screen()
   expect listed_steps(tab) == listed and tab.screen() == before
   click_each(tab, ["Undo", "Undo"])
-  expect follow(tab, listed) == mended(4)
+  expect follow(tab, listed) == tidy(4)
 }
 
 test "each kind of mistake in the row on the needle has its steps" {
@@ -148,7 +143,7 @@ test "each kind of mistake in the row on the needle has its steps" {
     "Stitch 4: put the loop onto the needle.",
     "Stitch 7: put the loop onto the needle.",
   ]
-  expect follow(tab, listed) == mended(1)
+  expect follow(tab, listed) == tidy(1)
 }
 
 test "with all nine stitches dropped, each is pinned before any is knitted up" {
@@ -168,7 +163,7 @@ test "with all nine stitches dropped, each is pinned before any is knitted up" {
     expected.push("Stitch {stitch}: put the loop onto the needle.")
   }
 
-  expect listed_steps(tab) == expected and follow(tab, expected) == mended(0)
+  expect listed_steps(tab) == expected and follow(tab, expected) == tidy(0)
 }
 
 test "one of the first links has steps, which are copied as plain text with the side facing" {

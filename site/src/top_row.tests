@@ -1,7 +1,9 @@
 // Mistakes in the row on the needle, from the form to the debrief.
 import test_tabs { BrowserTab, css, wait }
 import ./picture/plies
-import ./page_helpers { click_each, enter_mistakes, loose_rows, open_form, rehearse }
+import ./page_helpers {
+  DebriefText, check_repair, click_each, enter_mistakes, loose_rows, open_form, rehearse, tidy,
+}
 import ./visits { OnlyVisit, Visits }
 
 with test_tabs, Visits = OnlyVisit {}
@@ -11,23 +13,11 @@ fn top_row(tab: BrowserTab) -> (Text, Text) {
   (tab.texts(css(".found"))[0], tab.texts(css("li .wanted"))[0])
 }
 
-fn checked(tab: BrowserTab) -> List<Text> {
-  tab.click("Check my repair")
-  tab.texts(css(".debrief h3, .figures dd, .findings b"))
-}
-
-fn tidy(undone: Int) -> List<Text> {
-  ["Mended, without a stitch wasted", "90 of 90", "9 of 9", "{undone} ({undone} needed)"]
-}
-
-fn one_wasted(column: Int) -> List<Text> {
-  [
-    "Mended, the long way round",
-    "90 of 90",
-    "9 of 9",
-    "1 (0 needed)",
-    "Unnecessary unraveling in column {column}",
-  ]
+fn one_wasted(column: Int, reason: Text) -> DebriefText {
+  DebriefText {
+    summary: ["Mended, the long way round", "90 of 90", "9 of 9", "1 (0 needed)"],
+    findings: [("Unnecessary unraveling in column {column}", reason)],
+  }
 }
 
 // The yarn of row 10 of a column, in each layer of a picture.
@@ -61,16 +51,12 @@ test "a reversed stitch on the needle has to come out" {
   expect tab.has_text(css(".brief"), "Stockinette, with a reversed stitch on the needle.")
   tab.click("Column 4")
   expect top_row(tab) == ("purl", "knit")
-  expect checked(tab) == [
-    "Not mended yet",
-    "89 of 90",
-    "9 of 9",
-    "0 (1 needed)",
-    "Reversed stitch in column 4, row 10",
-  ]
+  said = check_repair(tab)
+  expect said.summary == ["Not mended yet", "89 of 90", "9 of 9", "0 (1 needed)"]
+  expect said.titles() == ["Reversed stitch in column 4, row 10"]
   click_each(tab, ["Keep working", "Release a row", "Hook from the front", "Pull row 10"])
   tab.click("Onto the needle")
-  expect checked(tab) == tidy(1)
+  expect check_repair(tab) == tidy(1)
 }
 
 test "a twisted stitch on the needle is turned on the hook, and taking it out is waste" {
@@ -79,10 +65,10 @@ test "a twisted stitch on the needle is turned on the hook, and taking it out is
   tab.click("Column 6")
   expect top_row(tab) == ("twisted purl", "purl")
   click_each(tab, ["Hook from the rear", "Twist", "Onto the needle"])
-  expect checked(tab) == tidy(0)
+  expect check_repair(tab) == tidy(0)
   click_each(tab, ["Start over", "Column 6", "Release a row", "Hook from the rear", "Pull row 10"])
   tab.click("Onto the needle")
-  expect checked(tab) == one_wasted(6)
+  expect check_repair(tab) == one_wasted(6, "It went 1 row lower than it had to.")
 }
 
 test "a loop that's just off the needle has no ladder, and runs if the work is turned" {
@@ -91,16 +77,16 @@ test "a loop that's just off the needle has no ladder, and runs if the work is t
   expect tab.has_text(css(".brief"), "Stockinette, with a dropped stitch just off the needle.")
   tab.click("Column 5")
   expect loose_rows(tab) == ""
-  expect checked(tab)
-    == ["Not mended yet", "90 of 90", "8 of 9", "0 (0 needed)", "Unsecured loop in column 5"]
+  said = check_repair(tab)
+  expect said.summary == ["Not mended yet", "90 of 90", "8 of 9", "0 (0 needed)"]
+  expect said.titles() == ["Unsecured loop in column 5"]
   click_each(tab, ["Keep working", "Onto the needle"])
-  expect checked(tab) == tidy(0)
+  expect check_repair(tab) == tidy(0)
   click_each(tab, ["Start over", "Turn the work", "Column 5"])
   expect loose_rows(tab) == "10" and top_row(tab).0 == "loose strand"
   click_each(tab, ["Hook from the rear", "Pull row 10", "Onto the needle"])
-  expect checked(tab) == one_wasted(5)
-  expect tab.texts(css(".findings span"))
-    == ["It went 1 row lower than it had to. It ran 1 row for want of a pin."]
+  expect check_repair(tab)
+    == one_wasted(5, "It went 1 row lower than it had to. It ran 1 row for want of a pin.")
 }
 
 test "on the wrong side, the coach mends a stitch on the needle along with a ladder" {
@@ -108,16 +94,14 @@ test "on the wrong side, the coach mends a stitch on the needle along with a lad
   tab = rehearse("Garter stitch", "wrong", [(3, "reversed", 0), (6, "dropped", 2)])
   tab.click("Column 7")
   expect top_row(tab) == ("purl", "knit")
-  expect checked(tab) == [
-    "Not mended yet",
-    "87 of 90",
-    "8 of 9",
-    "0 (1 needed)",
+  said = check_repair(tab)
+  expect said.summary == ["Not mended yet", "87 of 90", "8 of 9", "0 (1 needed)"]
+  expect said.titles() == [
     "Unsecured loop in column 4",
     "Loose strands in column 4, rows 9 and 10",
     "Reversed stitch in column 7, row 10",
   ]
   click_each(tab, ["Keep working", "Coach"])
   while tab.count(css(".advised")) > 0 { tab.click(css(".advised")) }
-  expect checked(tab) == tidy(1)
+  expect check_repair(tab) == tidy(1)
 }
