@@ -4,7 +4,7 @@ import test_tabs { BrowserTab, css, open_tab, wait }
 import ./course/practice
 import ./picture/plies
 import ./picture/yarn
-import ./rules/helpers { careless_repair }
+import ./rules/helpers { careless_repair, make_unless_refused }
 import ./rules/stitch { column_count, row_count }
 import ./rules/unraveling
 import ./rules/swatch { Swatch }
@@ -66,7 +66,7 @@ fn make_in_both(tab: BrowserTab, edit model: Swatch, move: Move, at: ColumnIndex
     :turn => "Turn the work"
   })
 
-  if model.refusal(move, at) is none { model.make(move, at) }
+  make_unless_refused(edit model, move, at)
 }
 
 fn expect_read_out(tab: BrowserTab, model: Swatch, at: ColumnIndex) {

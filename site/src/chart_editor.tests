@@ -1,5 +1,7 @@
 import test_tabs { BrowserTab, css, open_blank_tab }
-import ./page_helpers { charted, click_each, enter_mistakes, entered_mistakes, open_form }
+import ./page_helpers {
+  charted, click_each, enter_mistakes, entered_mistakes, open_form, purl_count,
+}
 import ./visits { OnlyVisit, Visits }
 
 with test_tabs, Visits = OnlyVisit {}
@@ -7,8 +9,6 @@ with test_tabs, Visits = OnlyVisit {}
 fn chart_name(tab: BrowserTab) -> Text {
   tab.texts(css(".composer .pattern-choice option:checked")).join("")
 }
-
-fn purl_count(tab: BrowserTab) -> Int { tab.count(css(".chart-editor [aria-pressed=true]")) }
 
 test "a chart takes the name of whichever pattern it equals, and editing it keeps the mistakes" {
   set_time_limit(120s)

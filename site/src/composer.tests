@@ -1,7 +1,7 @@
 import test_tabs { BrowserTab, css, open_tab, role, wait }
 import ./rules/column { Flaw }
 import ./page_helpers {
-  check_repair, click_each, enter_mistakes, entered_mistakes, loose_rows, open_form,
+  check_repair, click_each, enter_mistakes, entered_mistakes, loose_rows, open_form, purl_count,
   rehearse_own_chart, three_mistakes,
 }
 import ./visits { OnlyVisit, Visits }
@@ -150,8 +150,6 @@ fn press_outside(tab: BrowserTab) {
   tab.pointer_down()
   tab.pointer_up()
 }
-
-fn purl_count(tab: BrowserTab) -> Int { tab.count(css(".chart-editor [aria-pressed=true]")) }
 
 test "a press outside leaves the form as it is, and Cancel or Escape still throws it away" {
   set_time_limit(120s)

@@ -4,23 +4,23 @@ import ./visits { OnlyVisit, Visits }
 
 with test_tabs, Visits = OnlyVisit {}
 
-fn press_each(tab: BrowserTab, keys: Str) {
+fn press_keys(tab: BrowserTab, keys: Str) {
   for key in keys.split(' ') { tab.press(key) }
 }
 
 test "a whole repair can be made from the keyboard, which then leaves the debrief alone" {
   tab = open_tab("/?lesson=3")
-  press_each(tab, "right right right d d d d p t r x 7 8 9 0 n")
+  press_keys(tab, "right right right d d d d p t r x 7 8 9 0 n")
   tab.click("Check my repair")
-  press_each(tab, "d ctrl+z")
+  press_keys(tab, "d ctrl+z")
   expect tab.is_visible("Mended, without a stitch wasted")
 }
 
 test "the arrows follow the screen on both faces, and stop at its edge" {
   tab = open_tab("/?lesson=2")
-  press_each(tab, "left left left left left left")
+  press_keys(tab, "left left left left left left")
   expect tab.texts(css(".column[aria-pressed=true]")) == ["9"]
-  press_each(tab, "t left")
+  press_keys(tab, "t left")
   expect tab.texts(css(".column[aria-pressed=true]")) == ["8"]
 }
 

@@ -119,6 +119,9 @@ pub fn entered_mistakes(tab: BrowserTab) -> List<Entry> {
   })
 }
 
+// How many squares of the form's chart are purls.
+pub fn purl_count(tab: BrowserTab) -> Int { tab.count(css(".chart-editor [aria-pressed=true]")) }
+
 pub fn open_form(address: Str = "/") -> BrowserTab {
   tab = open_tab(address)
   tab.click("Your own mistake")

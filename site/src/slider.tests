@@ -1,6 +1,6 @@
 import random
 import test_tabs { BrowserTab, css, in_row, open_blank_tab, wait }
-import ./page_helpers { Entry, click_each, entered_mistakes, open_form }
+import ./page_helpers { Entry, click_each, entered_mistakes, open_form, purl_count }
 import ./visits { OnlyVisit, Visits }
 
 with test_tabs, Visits = OnlyVisit {}
@@ -58,7 +58,7 @@ test "a swipe from a slider only scrolls the form, and a sideways drag or a tap 
 fn entered(tab: BrowserTab) -> (List<Entry>, List<Text>, Int) {
   words = tab.texts(css(".composer :is(label, .alert)"))
   choices = [tab.value("Pattern"), tab.value("Facing me")]
-  (entered_mistakes(tab), words + choices, tab.count(css(".chart-editor [aria-pressed=true]")))
+  (entered_mistakes(tab), words + choices, purl_count(tab))
 }
 
 const controls: List<Text> = [
@@ -148,7 +148,7 @@ fn ladder_x(tab: BrowserTab) -> F64 {
   (flattest else panic("there are columns"))[0].x
 }
 
-fn press_each(tab: BrowserTab, slider: Str, keys: [Str]) -> Text {
+fn value_after(tab: BrowserTab, slider: Str, keys: [Str]) -> Text {
   for key in keys { tab.press_in(slider, key) }
   tab.value(slider)
 }
@@ -158,13 +158,13 @@ test "on either side, the left arrow counts more stitches from the right, and mo
   tab = open_form()
   tab.type("Facing me", each("The right side", "The wrong side"))
   middle = ladder_x(tab)
-  expect press_each(tab, stitches, ["left", "left", "left"]) == "8"
+  expect value_after(tab, stitches, ["left", "left", "left"]) == "8"
   expect ladder_x(tab) < middle - 50.0
-  expect press_each(tab, stitches, ["left", "left"]) == "9"
-  expect press_each(tab, stitches, ["right"]) == "8"
-  expect press_each(tab, stitches, ["down"]) == "7"
-  expect press_each(tab, stitches, ["up"]) == "8"
-  expect press_each(tab, rows, ["left"]) == "2"
+  expect value_after(tab, stitches, ["left", "left"]) == "9"
+  expect value_after(tab, stitches, ["right"]) == "8"
+  expect value_after(tab, stitches, ["down"]) == "7"
+  expect value_after(tab, stitches, ["up"]) == "8"
+  expect value_after(tab, rows, ["left"]) == "2"
   expect entered_mistakes(tab) == [(8, "dropped", 2)]
 }
 
@@ -185,10 +185,10 @@ test "on every slider, the arrows go where the mouse would, and up is always mor
   // Each key is pressed once too often, and the knob stays at the end.
   rising = left_to_right.sorted()
   for (key, numbers) in [("left", left_to_right.reversed()), ("right", left_to_right)] {
-    for number in numbers[1..] + [numbers[8]] { expect press_each(tab, slider, [key]) == number }
+    for number in numbers[1..] + [numbers[8]] { expect value_after(tab, slider, [key]) == number }
   }
 
-  expect press_each(tab, slider, ["home", "down"]) == rising[0]
-  for number in rising[1..] + [rising[8]] { expect press_each(tab, slider, ["up"]) == number }
-  expect press_each(tab, slider, ["down"]) == rising[7]
+  expect value_after(tab, slider, ["home", "down"]) == rising[0]
+  for number in rising[1..] + [rising[8]] { expect value_after(tab, slider, ["up"]) == number }
+  expect value_after(tab, slider, ["down"]) == rising[7]
 }

@@ -1,4 +1,4 @@
-import ../rules/helpers { botched, middle, worked }
+import ../rules/helpers { botched, make_unless_refused, middle, worked }
 import ../rules/pattern { Named, Pattern }
 import ../rules/stitch { Stitch }
 import ../rules/swatch { Move, Setup }
@@ -52,9 +52,7 @@ test "a skipped strand lies in front of everything else, on both faces" {
 
 test "each row is one unbroken length of yarn" (setup: Setup, moves: List<Move>) {
   var swatch = Swatch(setup)
-  for move in moves {
-    if swatch.refusal(move, middle) is none { swatch.make(move, middle) }
-  }
+  for move in moves { make_unless_refused(edit swatch, move, middle) }
 
   spans = lay_out(swatch).filter(span => 0 <= span.column < column_count)
   for row in 0..row_count {

@@ -1,6 +1,6 @@
 import random
 import ./column { Flaw }
-import ./helpers { botched, careless_repair, middle, worked }
+import ./helpers { botched, careless_repair, make_unless_refused, middle, worked }
 import ./pattern { Named, Pattern }
 import ./stitch { Face }
 import ./swatch { Mistake, Setup }
@@ -50,9 +50,7 @@ test "the coach gets out of any mess, and lets nothing run" (
 ) {
   var swatch = Swatch(setup)
   for (at, moves) in mess {
-    for move in moves {
-      if swatch.refusal(move, at) is none { swatch.make(move, at) }
-    }
+    for move in moves { make_unless_refused(edit swatch, move, at) }
   }
 
   ran_before = swatch.columns.sum(column => column.ran)
@@ -87,7 +85,7 @@ test "where only the front is allowed, the coach reaches a pass from any start t
   swatch.make(:hook(:front), middle)
   for _ in 0..3 {
     move = each(moves)
-    if swatch.refusal(move, middle) is none { swatch.make(move, middle) }
+    make_unless_refused(edit swatch, move, middle)
   }
 
   _ = follow(edit swatch)
@@ -108,9 +106,7 @@ test "where only the front is allowed, the coach gets out of a long mess in seve
         [careless]
       }
 
-      for move in moves {
-        if swatch.refusal(move, at) is none { swatch.make(move, at) }
-      }
+      for move in moves { make_unless_refused(edit swatch, move, at) }
     }
   }
 

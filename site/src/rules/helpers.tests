@@ -14,6 +14,10 @@ pub fn worked(named: Named, flaw: Flaw, row: MistakeRow, moves: [Move]) -> Swatc
   swatch
 }
 
+pub fn make_unless_refused(edit swatch: Swatch, move: Move, at: ColumnIndex) {
+  if swatch.refusal(move, at) is none { swatch.make(move, at) }
+}
+
 // Generated moves are mostly refused, and seldom get far. These rework a column of a fresh swatch:
 // they release some rows and pull them back, now and then skipping, swapping or twisting one.
 pub fn careless_repair(swatch: Swatch, at: ColumnIndex, edit rng: random.Rng) -> List<Move> {
@@ -41,9 +45,7 @@ pub fn botched(pattern: Pattern, facing: Face, seed: Int) -> Swatch {
   var rng = random.new(seed)
   var swatch = Swatch(Setup { pattern, mistakes: [], facing })
   for at in rng.sample(List.filled_by(column_count, at => at), column_count) {
-    for move in careless_repair(swatch, at, edit rng) {
-      if swatch.refusal(move, at) is none { swatch.make(move, at) }
-    }
+    for move in careless_repair(swatch, at, edit rng) { make_unless_refused(edit swatch, move, at) }
   }
 
   swatch

@@ -1,6 +1,6 @@
 import ../rules/coach
 import ../rules/column { Flaw }
-import ../rules/helpers { botched, middle, worked }
+import ../rules/helpers { botched, make_unless_refused, middle, worked }
 import ../rules/pattern { Pattern }
 import ../rules/stitch { Face, row_count }
 import ../rules/swatch { Move, Setup }
@@ -74,9 +74,7 @@ test "a fault is listed exactly when the repair fails" (
   mess: List<Move>,
 ) {
   var swatch = Swatch(setup)
-  for move in mess {
-    if swatch.refusal(move, at) is none { swatch.make(move, at) }
-  }
+  for move in mess { make_unless_refused(edit swatch, move, at) }
 
   loop {
     expect of(swatch).any(finding => finding.is_fault) != verdict.passes(swatch)
