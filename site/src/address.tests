@@ -1,5 +1,5 @@
 import test_tabs { BrowserTab, css, open_blank_tab, open_tab, wait }
-import ./page_helpers { check_repair, click_each }
+import ./page_helpers { check_repair, click_each, open_form, rehearse_own_chart, three_mistakes }
 import ./visits { OnlyVisit, Visits }
 
 with test_tabs, Visits = OnlyVisit {}
@@ -8,6 +8,7 @@ const notice = "That link couldn’t be read, so here’s lesson 1."
 
 fn expect_lesson(tab: BrowserTab, number: Int, has_notice: Bool) {
   expect tab.texts(css(".lesson[aria-current]")) == ["{number}"]
+  expect tab.is_visible("Lesson {number} of 8")
   expect tab.is_visible(notice) == has_notice
 }
 
@@ -54,6 +55,19 @@ test "a rehearsal's link gets the notice if any one part of it is damaged or los
   expect_lesson(tab, 1, true)
 }
 
+test "a link to a lesson that doesn't exist gets the notice" {
+  expect_lesson(open_tab("/?lesson={each("0", "9", "soon")}"), 1, true)
+}
+
+test "a first link gets the notice if it has a depth that none had, or no depth" {
+  down = each("down=9", "down=0", "")
+  expect_lesson(open_tab("/?pattern=garter&stitch=dropped&column=1&{down}"), 1, true)
+}
+
+test "a first link can't name a pattern that came later" {
+  expect_lesson(open_tab("/?pattern=rib_1x1&stitch=twisted&column=5&down=4"), 1, true)
+}
+
 test "a link from which an exercise can be read opens it, with no notice about the rest" {
   (link, title) = each(
     ("/?lesson=1&mystery=12.", "The dropped stitch"),
@@ -81,10 +95,6 @@ test "of two exercises in an address, a code wins, then a first link, then a mys
   tab = open_tab("/?{query}")
   expect tab.has_text(css(".brief"), words) and not tab.is_visible(notice)
   expect tab.count(css(".lesson[aria-current]")) == 0
-}
-
-test "a first link can't name a pattern that came later" {
-  expect_lesson(open_tab("/?pattern=rib_1x1&stitch=twisted&column=5&down=4"), 1, true)
 }
 
 const ways_out: List<List<Text>> = [
@@ -117,6 +127,16 @@ test "a rehearsal's link is copied by itself, whichever address opened it" {
 test "a rehearsal's link gets the notice wherever it's cut short" {
   set_time_limit(120s)
   tab = open_tab("/?knitting={rib_code.first_bytes(each(0..rib_code.size))}")
+  expect_lesson(tab, 1, true)
+}
+
+test "a link that was copied from my own chart gets the notice if it loses its last letter" {
+  set_time_limit(120s)
+  tab = open_form()
+  rehearse_own_chart(tab, three_mistakes)
+  tab.click("Copy a link to this")
+  link = "/?{(tab.copied() else "").cut('?').1 else ""}"
+  tab.visit(link.first_bytes(link.size - 1))
   expect_lesson(tab, 1, true)
 }
 

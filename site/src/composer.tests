@@ -47,11 +47,6 @@ test "passing a rehearsal ticks no lesson, and leads on to a mystery" {
   expect tab.count(css(".lesson:is(.done, [aria-current])")) == 0
 }
 
-test "a link that's damaged opens the first lesson" {
-  tab = open_tab(garter_link.replace("down=1", each("down=9", "down=0", "")))
-  expect tab.is_visible("Lesson 1 of 8")
-}
-
 const edge_warning =
   "A real edge comes undone in loops of two rows, and is mended differently. Here "
     + "it ladders like any other column, so this repair won’t carry over."
@@ -138,9 +133,6 @@ test "my own chart, side and mistakes are rehearsed, and their link opens them f
   expect friend.count(css(".pattern-chart :is(.dye-7, .dye-8, .dye-10.column-4) .purl")) == 19
   friend.click("Your own mistake")
   expect entered_mistakes(friend) == three_mistakes.reversed()
-  friend.visit(link.first_bytes(link.size - 1))
-  expect friend.is_visible("That link couldn’t be read, so here’s lesson 1.")
-  expect friend.is_visible("Lesson 1 of 8")
 }
 
 // The window's corner is outside every dialog.

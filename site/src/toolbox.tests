@@ -125,3 +125,22 @@ test "a move that can't be made twice says why, and Undo takes back the one that
   expect commentary(tab) == "You took back your last move."
   expect loose_rows(tab) == "2 3 4 5 6 7 8 9 10"
 }
+
+test "the garter lesson has the learner turn the work and put the hook in again, to purl" {
+  tab = open_tab("/?lesson=5")
+  click_each(tab, ["Column 4", "Hook from the rear"])
+  expect commentary(tab).ends_with("Turn the work instead.")
+  click_each(tab, ["Hook from the front", "Turn the work", "Pull row 6"])
+  expect loose_rows(tab) == "6 7 8 9 10"
+  expect commentary(tab).ends_with("Put the hook in again from the front.")
+  expect tab.name_of(css(".toolbox [aria-pressed=true]")) == "Hook from the rear"
+  click_each(tab, ["Hook from the front", "Pull row 6"])
+  expect commentary(tab) == "Row 6 is a knit on the wrong side, and so a purl on the right side."
+  for row in 7..=10 {
+    click_each(tab, ["Turn the work", "Hook from the front", "Pull row {row}"])
+  }
+
+  click_each(tab, ["Onto the needle", "Check my repair"])
+  expect tab.texts(css(".figures dd")) == ["90 of 90", "9 of 9", "0 (0 needed)"]
+  expect tab.texts(css(".lesson.done")) == ["5"]
+}
