@@ -1,6 +1,18 @@
 """What the scripts share: a Chromium that's looking at the built site."""
 import fcntl, functools, http.server, json, os, shutil, signal, subprocess, sys, tempfile, threading
 
+# Waits for each button in turn, by its label or else its text, and lets the page answer each press.
+PRESS = """async (...names) => {
+  const button = name => [...document.querySelectorAll("button")]
+    .find(it => (it.ariaLabel ?? it.textContent) == name);
+  await new Promise(requestAnimationFrame);
+  for (const name of names) {
+    while (!button(name)) await new Promise(requestAnimationFrame);
+    button(name).click();
+    await new Promise(requestAnimationFrame);
+  }
+}"""
+
 
 class Refused(Exception):
     """Chromium couldn't make a call, as when its page is just being replaced."""
@@ -48,6 +60,9 @@ class Browser:
                           awaitPromise=True, returnByValue=True)
         assert "exceptionDetails" not in reply, reply
         return reply["result"].get("value")
+
+    def press(self, *names):
+        self.run(PRESS, *names)
 
     def picture(self):
         return self.call("Page.captureScreenshot")["data"]

@@ -24,17 +24,6 @@ EXERCISES = {
 HAS_ARRIVED = """now =>
   window.left != now + location.href && document.readyState == "complete" && !document.hidden"""
 
-PRESS = """async (...names) => {
-  const button = name => [...document.querySelectorAll("button")]
-    .find(it => (it.ariaLabel ?? it.textContent) == name);
-  await new Promise(requestAnimationFrame);
-  for (const name of names) {
-    while (!button(name)) await new Promise(requestAnimationFrame);
-    button(name).click();
-    await new Promise(requestAnimationFrame);
-  }
-}"""
-
 READ = """() => [
   [...document.querySelectorAll(".found")].map(it => it.textContent).reverse(),
   document.querySelector(".commentary").textContent,
@@ -76,7 +65,7 @@ class Tab:
             self.navigate("Page.navigateToHistoryEntry", entryId=entries[at + offset]["id"])
 
     def press(self, *names):
-        self.browser.run(PRESS, *names)
+        self.browser.press(*names)
 
     def column_5(self):
         """Its rows from the bottom up, where its live loop is, and whether there's any Undo."""

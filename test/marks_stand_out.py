@@ -13,14 +13,8 @@ import chromium
 MARKS = {".fault-mark": 220, ".loose-ring": 90, ".column span": 15, ".row-number": 15,
          ".symbol": 5, ".purl": 12}
 
-OPEN_DEBRIEF = """async () => {
-  const button = name => [...document.querySelectorAll("button")]
-    .find(it => (it.ariaLabel ?? it.textContent) == name);
-  for (const name of ["Column 8", "Check my repair"]) {
-    while (!button(name)) await new Promise(requestAnimationFrame);
-    button(name).click();
-  }
-  while (!button("Keep working")) await new Promise(requestAnimationFrame);
+AWAIT_DEBRIEF = """async () => {
+  while (!document.querySelector(".debrief")) await new Promise(requestAnimationFrame);
 }"""
 
 SET_VISIBILITY = """(mark, visibility) =>
@@ -51,7 +45,8 @@ COUNT_PIXELS = """async (mark, ...pictures) => {
 def faint_marks(browser, url, scheme, forced):
     browser.open(url, {"prefers-color-scheme": scheme, "forced-colors": forced,
                        "prefers-reduced-motion": "reduce"})
-    browser.run(OPEN_DEBRIEF)
+    browser.press("Column 8", "Check my repair")
+    browser.run(AWAIT_DEBRIEF)
     shown = browser.picture()
     for mark, fewest in MARKS.items():
         browser.run(SET_VISIBILITY, mark, "hidden")

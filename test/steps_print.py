@@ -11,16 +11,11 @@ import chromium
 # Garter with the wrong side facing, and all nine stitches reversed 8 rows down.
 LONGEST = "?knitting=1" + "alh" * 9
 
-PRESS_PRINT = """async () => {
-  let times = 0;
-  window.print = () => times++;
-  const button = name => [...document.querySelectorAll("button")].find(it => it.textContent == name);
-  for (const name of ["Steps for my needles", "Copy", "Print"]) {
-    while (!button(name)) await new Promise(requestAnimationFrame);
-    button(name).click();
-  }
+COUNT_PRINTS = "() => { window.prints = 0; window.print = () => window.prints++ }"
+
+READ_COUNTS = """async () => {
   await new Promise(done => setTimeout(done, 500));
-  return [times, document.querySelectorAll(".steps-dialog li").length];
+  return [window.prints, document.querySelectorAll(".steps-dialog li").length];
 }"""
 
 
@@ -34,7 +29,9 @@ def sheets_of(pdf):
 def faults(browser, site):
     for scheme in ("light", "dark"):
         browser.open(site + LONGEST, {"prefers-color-scheme": scheme})
-        times, steps = browser.run(PRESS_PRINT)
+        browser.run(COUNT_PRINTS)
+        browser.press("Steps for my needles", "Copy", "Print")
+        times, steps = browser.run(READ_COUNTS)
         if (times, steps) != (1, 180):
             yield f"Print was called {times} times, for {steps} steps"
 
