@@ -16,12 +16,16 @@ pub live is_debriefing = @current.is_debriefing
 pub live can_undo = @current.can_undo()
 pub live is_as_found = @current.is_as_found()
 
+// This goes by the name, since two mysteries can be the same exercise, and each has its own repair.
 task follow_the_address {
   restart on address.exercise_name
 
   pick_up()
+}
 
-  // Back and Forward can show this page again as it was, when another visit has done more since.
+// Back and Forward can show this page again as it was, when another visit has done more since. This
+// is the first of the defenses that workbag.stet lists.
+task catch_up_when_shown_again {
   loop {
     await Window.wait_for(["pageshow"])
     if workbag.history_of(address.exercise_name) != @current.history { pick_up() }

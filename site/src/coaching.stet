@@ -10,6 +10,9 @@ import ./words/hints
 var is_on = false
 
 // The first lesson is a guided tour. After that, the coach waits to be asked.
+//
+// The coach has nothing saved, so this goes by the exercise and not by its name. The two differ
+// only between mysteries that happen to be the same swatch, where the coach stays as it was.
 task follow_the_address {
   restart on address.exercise
 

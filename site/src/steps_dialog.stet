@@ -9,6 +9,7 @@ import ./words/steps_text
 
 var is_open = false
 
+// The steps close when other knitting is opened, and other knitting always has another name.
 task follow_the_address {
   restart on address.exercise_name
 

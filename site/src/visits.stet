@@ -1,3 +1,5 @@
+// The second of the defenses that workbag.stet lists for coming back to a repair.
+//
 // Chromium keeps a page that's been left, to show again on Back or Forward. If another site was
 // visited in between, that page goes on reading its old copy of the tab's storage, even after a
 // reload. But a kept page that's sent a message is thrown away, and then it's loaded afresh.

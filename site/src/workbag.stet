@@ -1,5 +1,21 @@
 // The repairs that have been begun in this tab. They outlast a reload, and go when it's closed.
 // This doesn't use a storage.slot, since the prover can't see where a slot writes.
+//
+// Coming back to an exercise has to bring up its latest repair. A page that loads afresh just reads
+// it from the tab's storage. But Back and Forward can show a page that the browser had kept, from
+// before another visit did more. It can then be out of date in three ways, each with its defense.
+//
+// 1. The repair on its bench is old. So `catch_up_when_shown_again`, in bench.stet, compares that
+//    with `history_of`, and picks the repair up again if they differ.
+// 2. Its copy of the tab's storage is old, as it is in Chromium after a visit to another site. The
+//    first defense would then see no difference. So `keep` has the browser throw kept pages away,
+//    through visits.stet. A browser needn't do that, so the first is still needed.
+// 3. It holds a history that the browser wouldn't store, and a later one has been stored since. The
+//    first defense would bring the old one back. So `history_of` gives an unstored history only
+//    while the storage is as it was when that was refused.
+//
+// test/coming_back.py tries the first two, and workbag.tests the third. One route gets past them
+// all, and README.md gives it under Limits.
 import json { Json }
 import ./course/attempt { Change }
 import ./visits { Visits }
@@ -11,8 +27,8 @@ Repair is Json {
   history as "steps"
 }
 
-// A history that the browser wouldn't store, and the text that it had in its place.
-data Unstored { history: List<Change>, instead: Text? }
+// A history that the browser wouldn't store, and what the storage had for that exercise then.
+data Unstored { history: List<Change>, stored_then: Text? }
 
 // These are by exercise. Each lasts until a reload, or until any visit stores a later repair.
 var unstored = Map<Text, Unstored>()
@@ -25,7 +41,7 @@ fn key_of(exercise: Str) -> Text { "knitting-rescue-repairs-2/{exercise}" }
 
 pub fn history_of(exercise: Str) -> List<Change> {
   stored = Storage.get(:session, key_of(exercise))
-  if @unstored.get(exercise) is some(held) and held.instead == stored { return held.history }
+  if @unstored.get(exercise) is some(held) and held.stored_then == stored { return held.history }
   text = stored else return []
   json.try_decode<Repair>(text)?.history else []
 }
@@ -42,6 +58,6 @@ pub fn keep(exercise: Str, history: [Change]) {
     _ = @unstored.swap_remove(exercise)
     Visits.drop_kept()
   } else {
-    @unstored[exercise] = Unstored { history, instead: Storage.get(:session, key_of(exercise)) }
+    @unstored[exercise] = Unstored { history, stored_then: Storage.get(:session, key_of(exercise)) }
   }
 }
