@@ -34,7 +34,7 @@ fn about_stitches(swatch: Swatch, at: ColumnIndex) -> List<Finding> {
       (one, several) = names_of(fault)
       Finding {
         title: "{if rows.size == 1 { one } else { several }} in column {at + 1}, {numbered("row", rows)}",
-        detail: remedy(swatch, at, fault),
+        detail: remedy(swatch, at, fault).sentence,
         is_fault: true,
       }
     })
@@ -48,9 +48,22 @@ table names_of(fault: Fault) -> (Str, Str) {
   :twisted      => ("Twisted stitch", "Twisted stitches")
 }
 
-const twist_at_once = "It’s the live loop already, so twist it open on the hook."
+// Releasing "any rows above" doesn't count as asking for a release, since there may be none.
+table Remedy        | asks_for_release: Bool | sentence: Str {
+  pull_through      | false                  | "Pull each strand through the live loop, lowest first."
+  take_in_order     | false                  | "Release any rows above, and take the strands from the lowest up."
+  uncross           | true                   | "Release until they’re all loose, and take them from the lowest up."
+  pull_other_way    | true                   | "Knit and purl are swapped. Release until that row is loose, and pull it the other way."
+  release_and_twist | true                   | "Release until that row is the live loop, and twist it open on the hook."
+  twist_at_once     | false                  | "It’s the live loop already, so twist it open on the hook."
+}
 
-fn remedy(swatch: Swatch, at: ColumnIndex, fault: Fault) -> Str {
+// This catches a slip in the table. A sentence that's reworded still counts, by its column.
+claim every it: Remedy {
+  it.asks_for_release or not it.sentence.starts_with("Release until")
+}
+
+fn remedy(swatch: Swatch, at: ColumnIndex, fault: Fault) -> Remedy {
   spec chain = swatch.columns[at].stitches
   spec is_found = any row in 0..row_count { verdict.fault_at(swatch, at, row) == fault }
 
@@ -61,27 +74,25 @@ fn remedy(swatch: Swatch, at: ColumnIndex, fault: Fault) -> Str {
       or (made.is_twisted and place < chain.size - 1)
   }
 
-  // Nobody is told to release until something comes about, in a column that needs no release.
-  claim if is_found and result.starts_with("Release until") { must_release }
+  // Nobody is asked to release a column that needs no release.
+  claim if is_found and result.asks_for_release { must_release }
 
   // A twist is to be opened at once exactly when the live loop has the column's only one.
   claim if is_found {
-    (result == twist_at_once)
+    (result == :twist_at_once)
       == (fault == :twisted
         and every place, made in chain { made.is_twisted == (place == chain.size - 1) })
   }
 
   stitches = swatch.columns[at].stitches
   is_twisted_below = stitches[..stitches.size - 1].any(it => it.is_twisted)
-  if fault == :twisted and not is_twisted_below { twist_at_once } else { usual_remedy(fault) }
-}
-
-table usual_remedy(fault: Fault) -> Str {
-  :unworked     => "Pull each strand through the live loop, lowest first."
-  :skipped      => "Release any rows above, and take the strands from the lowest up."
-  :out_of_order => "Release until they’re all loose, and take them from the lowest up."
-  :reversed     => "Knit and purl are swapped. Release until that row is loose, and pull it the other way."
-  :twisted      => "Release until that row is the live loop, and twist it open on the hook."
+  match fault {
+    :unworked => :pull_through
+    :skipped => :take_in_order
+    :out_of_order => :uncross
+    :reversed => :pull_other_way
+    :twisted => if is_twisted_below { :release_and_twist } else { :twist_at_once }
+  }
 }
 
 const onto_the_needle = "It’s safe there. Move it to the needle before you knit on."

@@ -29,11 +29,11 @@ test "in any row, a twisted stitch is to be released to until it's the live loop
   row = each(1..=9)
   var swatch = worked(:seed, :twisted, row, [])
   for _ in row..9 {
-    expect twist_advice(swatch) == [usual_remedy(:twisted)]
+    expect twist_advice(swatch) == [Remedy.release_and_twist.sentence]
     swatch.make(:release, middle)
   }
 
-  expect twist_advice(swatch) == [twist_at_once]
+  expect twist_advice(swatch) == [Remedy.twist_at_once.sentence]
 }
 
 test "a twist in a reversed stitch below counts, so the live loop's isn't the column's only one" {
@@ -43,8 +43,13 @@ test "a twist in a reversed stitch below counts, so the live loop's isn't the co
   for move in [Move.hook(:front), :pull(9), :twist] { swatch.make(move, middle) }
   expect titles(swatch)[1..]
     == ["Reversed stitch in column 5, row 9", "Twisted stitch in column 5, row 10"]
-  expect twist_advice(swatch)
-    == [if is_twisted_below { usual_remedy(:twisted) } else { twist_at_once }]
+  expect twist_advice(swatch) == [
+    if is_twisted_below {
+      Remedy.release_and_twist.sentence
+    } else {
+      Remedy.twist_at_once.sentence
+    },
+  ]
 }
 
 test "unnecessary unraveling is explained by its cause" {
