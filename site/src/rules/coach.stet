@@ -1,5 +1,5 @@
 // Works out the next move toward a finished repair, from whatever state the swatch is in.
-import ./stitch { ColumnIndex, Side, Stitch, column_count, row_count }
+import ./stitch { ColumnIndex, Stitch, column_count, row_count }
 import ./swatch { Move, Swatch }
 import ./unraveling
 
@@ -93,7 +93,7 @@ fn next_move(swatch: Swatch, at: ColumnIndex) -> Move {
 
   if height >= row_count { return :needle }
 
-  side: Side = if wanted[height].seen_from(swatch.facing) == :knit { :front } else { :rear }
+  side = wanted[height].side_to_hook(swatch.facing)
   if side == :rear and swatch.is_front_only {
     // A loose loop would run as the work was turned.
     return if is_on_hook { :turn } else { :hook(:front) }

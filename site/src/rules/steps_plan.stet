@@ -1,6 +1,6 @@
 // Works out the steps for mending real knitting, by making the repair on a swatch.
 import ./column { Hold }
-import ./stitch { Side, StitchNumber, column_count, column_of, number_of, row_count }
+import ./stitch { StitchNumber, column_count, column_of, number_of, row_count }
 import ./swatch { Setup, Swatch }
 import ./unraveling { sound_height }
 import ./verdict
@@ -53,33 +53,26 @@ fn mend(edit so_far: StepsSoFar, stitch: StitchNumber) {
   claim so_far.piece.columns[place].unraveled
     == before.columns[place].unraveled + chain.size - sound
 
-  at = column_of(stitch, so_far.piece.facing)
+  facing = so_far.piece.facing
+  at = column_of(stitch, facing)
   wanted = so_far.piece.pattern.column(at)
   first = sound_height(so_far.piece.columns[at].stitches, wanted)
   unsound = so_far.piece.columns[at].stitches.size - first
   if unsound > 0 { so_far.add(stitch, :release(unsound)) }
 
+  // A twisted stitch on the needle has no strand above it, so either side would do.
+  so_far.add(stitch, :hook(wanted.get(first)?.side_to_hook(facing) else :front))
+  if so_far.piece.columns[at].live_loop().is_twisted { so_far.add(stitch, :twist) }
+
   for row in first..row_count {
     invariant so_far.start == old so_far.start and is_work_in(at, before, so_far.piece)
     invariant so_far.piece.columns[at].unraveled == before.columns[at].unraveled + unsound
-    invariant so_far.piece.columns[at].stitches
-      == if row == first { chain[..first] } else { wanted[..row] }
-    invariant row == first or so_far.piece.columns[at].hold == :hook
+    invariant so_far.piece.columns[at].stitches == wanted[..row]
+    invariant so_far.piece.columns[at].hold == :hook
 
-    kind = wanted[row].seen_from(so_far.piece.facing)
-    side: Side = if kind == :knit { :front } else { :rear }
-    if so_far.piece.columns[at].hold != :hook or so_far.piece.hook_side != side {
-      so_far.add(stitch, :hook(side))
-    }
-
-    if so_far.piece.columns[at].live_loop().is_twisted { so_far.add(stitch, :twist) }
-    so_far.add(stitch, :pull(row - first + 1, row_count - first, kind))
-  }
-
-  // A twisted stitch on the needle has no strand above it, so either side would do.
-  if first == row_count {
-    so_far.add(stitch, :hook(:front))
-    so_far.add(stitch, :twist)
+    side = wanted[row].side_to_hook(facing)
+    if so_far.piece.hook_side != side { so_far.add(stitch, :hook(side)) }
+    so_far.add(stitch, :pull(row - first + 1, row_count - first, wanted[row].seen_from(facing)))
   }
 }
 

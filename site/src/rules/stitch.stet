@@ -73,3 +73,10 @@ pub fn Stitch.hooked(strand: Row, side: Side, facing: Face) -> Stitch {
   enters_right_side = (side == :front) == (facing == :right)
   Stitch { strand, kind: if enters_right_side { :knit } else { :purl } }
 }
+
+// The side that a hook has to enter from, to make this stitch.
+pub fn Stitch.side_to_hook(self, facing: Face) -> Side {
+  claim Stitch.hooked(@strand, result, facing) == @untwisted()
+
+  if @seen_from(facing) == :knit { :front } else { :rear }
+}
