@@ -4,6 +4,10 @@
 
 // A finger that has gone this many pixels has shown which way it's going.
 const slop = 16.0
+
+// This has to match the knob that Stet's look draws, which is this many pixels wide at the usual
+// text size, and grows with larger text. A knob's middle stops half its width from each end, so
+// with any other number, a drag and a tap at the same point can set different values.
 const knob_width = 16.0
 
 // Where a finger landed.
