@@ -130,51 +130,52 @@ pub fn Swatch.refusal(self, move: Move, at: ColumnIndex) -> Refusal? {
   }
 }
 
+// The claims come in six parts: what's refused, the chosen column's stitches, the other columns,
+// what holds each loop, which way the work and the hook face, and what's counted.
 pub fn Swatch.make(edit self, move: Move, at: ColumnIndex) {
+  spec chosen = old @columns[at]
+
+  // 1. What's refused.
+
+  // A move is refused only if it's impossible, isn't allowed in the lesson, or would change
+  // nothing. So the loose strands can be pulled in any order.
+  claim fails == match move {
+    :hook(side) =>
+      (side == :rear and @is_front_only) or (chosen.hold == :hook and side == old @hook_side)
+    :release => chosen.stitches.size <= 1
+    :pull(strand) => chosen.hold != :hook
+      or chosen.stitches.any(it => it.strand == strand)
+      or (@is_front_only and old @hook_side == :rear)
+    :twist => chosen.hold != :hook
+    :pin => chosen.hold == :pin
+    :needle => chosen.hold == :needle
+    :turn => false
+  }
+
   claim fails == (old @refusal(move, at) is not none)
   claim if fails { identical(self, old self) }
-  claim @pattern == old @pattern and @is_front_only == old @is_front_only
 
-  // Any loose strand can be pulled through a loop that's on the hook, in any order, unless the hook
-  // is behind in a lesson that allows only the front.
-  claim if move is :pull(strand) {
-    is_allowed = not @is_front_only or old @hook_side == :front
-    is_loose = old @columns[at].stitches.all(it => it.strand != strand)
-    succeeds == (old @columns[at].hold == :hook and is_loose and is_allowed)
-  }
-
-  // So in such a lesson, the only way to purl is to knit on the other face.
-  claim if succeeds and move is :pull(_) and @is_front_only {
-    @columns[at].live_loop().seen_from(@facing) == :knit
-  }
-
-  // No other move is refused unless it's impossible, or would change nothing.
-  spec chosen = old @columns[at]
-  claim match move {
-    :hook(side) => fails
-      == ((side == :rear and @is_front_only) or (chosen.hold == :hook and side == old @hook_side))
-    :release => succeeds == (chosen.stitches.size > 1)
-    :twist => succeeds == (chosen.hold == :hook)
-    :pin => succeeds == (chosen.hold != :pin)
-    :needle => succeeds == (chosen.hold != :needle)
-    :turn => succeeds
-    :pull(_) => true
-  }
+  // 2. The chosen column's stitches. A turn treats every column alike, so it's in part 3.
 
   // A pull adds one stitch, made of the chosen strand. From the front, it's a knit on the face in
   // view and a purl on the other. From the rear, it's the other way round.
   claim if succeeds and move is :pull(strand) {
     made = @columns[at].live_loop()
-    @columns[at].stitches == old @columns[at].stitches + [made]
+    @columns[at].stitches == chosen.stitches + [made]
       and made.strand == strand
       and not made.is_twisted
       and (made.seen_from(@facing) == :knit) == (@hook_side == :front)
       and (made.seen_from(@facing.other()) == :purl) == (@hook_side == :front)
   }
 
+  // So where only the front is allowed, the only way to purl is to knit on the other face.
+  claim if succeeds and move is :pull(_) and @is_front_only {
+    @columns[at].live_loop().seen_from(@facing) == :knit
+  }
+
   // A release undoes the top stitch, and leaves the rest of the chain as it was.
   claim if succeeds and move == :release {
-    @columns[at].stitches + [old @columns[at].live_loop()] == old @columns[at].stitches
+    @columns[at].stitches + [chosen.live_loop()] == chosen.stitches
   }
 
   // A twist crosses or opens the legs of the live loop, and changes nothing else in the chain.
@@ -184,12 +185,32 @@ pub fn Swatch.make(edit self, move: Move, at: ColumnIndex) {
     @columns[at].stitches == chosen.stitches[..top] + [turned]
   }
 
-  // Moving a loop to the hook, a pin or the needle neither mends nor spoils a stitch, anywhere.
-  claim if move is :hook(_) | :pin | :needle {
-    every other, before in old @columns { @columns[other].stitches == before.stitches }
+  // Moving a loop to the hook, a pin or the needle neither mends nor spoils a stitch.
+  claim if move is :hook(_) | :pin | :needle { @columns[at].stitches == chosen.stitches }
+
+  // 3. The other columns.
+
+  // A loose loop runs one row when the work is turned, or another column is released or pulled,
+  // unless it's at the cast-on. Nothing else changes the stitches of a column that isn't in hand.
+  claim every other, before in old @columns {
+    after = @columns[other]
+    is_in_hand = other == at and move != :turn
+    is_tugged = succeeds and not is_in_hand and move is :turn | :release | :pull(_)
+    if is_tugged and before.hold == :nothing and before.stitches.size > 1 {
+      after.stitches == before.stitches[..before.stitches.size - 1] and after.ran == before.ran + 1
+    } else {
+      (is_in_hand or after.stitches == before.stitches) and after.ran == before.ran
+    }
   }
 
-  // This is what holds the chosen column's loop afterward.
+  // A secured loop is safe: neither turning nor work in another column can change its column.
+  claim every other, before in old @columns {
+    if before.is_secured() and (other != at or move == :turn) { identical(@columns[other], before) }
+  }
+
+  // 4. What holds each loop.
+
+  // The chosen loop is on what it was moved to, or on nothing after a release.
   claim if succeeds {
     @columns[at].hold == match move {
       :hook(_) | :pull(_) | :twist => Hold.hook
@@ -208,6 +229,10 @@ pub fn Swatch.make(edit self, move: Move, at: ColumnIndex) {
     }
   }
 
+  // 5. Which way the work and the hook face.
+
+  claim (@facing != old @facing) == (move == :turn)
+
   // A hook is on the side that it was put in from, until it turns with the work.
   claim if succeeds and move is :hook(side) {
     @hook_side == side
@@ -215,45 +240,27 @@ pub fn Swatch.make(edit self, move: Move, at: ColumnIndex) {
     (@hook_side != old @hook_side) == (move == :turn and @columns.any(it => it.hold == :hook))
   }
 
-  claim (@facing != old @facing) == (move == :turn)
-
-  // Until a hook is put in again, nothing changes which stitch it will make on the right side.
+  // So until a hook is put in again, nothing changes which stitch it will make on the right side.
   claim if move is not :hook(_) and @columns.any(it => it.hold == :hook) {
     every strand: Row {
       Stitch.hooked(strand, @hook_side, @facing) == old Stitch.hooked(strand, @hook_side, @facing)
     }
   }
 
-  // A loose loop runs one row when the work is turned, or another column is released or pulled,
-  // unless it's at the cast-on. Nothing else changes the stitches of a column that isn't in hand.
-  claim every other, before in old @columns {
-    after = @columns[other]
-    is_in_hand = other == at and move != :turn
-    is_tugged = succeeds and not is_in_hand and move is :turn | :release | :pull(_)
-    if is_tugged and before.hold == :nothing and before.stitches.size > 1 {
-      after.stitches == before.stitches[..before.stitches.size - 1] and after.ran == before.ran + 1
-    } else {
-      (is_in_hand or after.stitches == before.stitches) and after.ran == before.ran
-    }
-  }
+  // 6. What's counted.
 
   // Every stitch that comes undone is counted, once.
   claim every other, before in old @columns {
-    lost = max(before.stitches.size - @columns[other].stitches.size, 0)
-    @columns[other].unraveled == before.unraveled + lost
-      and @columns[other].original == before.original
+    after = @columns[other]
+    after.unraveled == before.unraveled + max(before.stitches.size - after.stitches.size, 0)
+      and after.lowest == min(before.lowest, after.stitches.size)
+  }
+
+  // What the repair is judged against never changes.
+  claim @pattern == old @pattern and @is_front_only == old @is_front_only
+  claim every other, before in old @columns {
+    @columns[other].original == before.original
       and @columns[other].was_dropped == before.was_dropped
-      and @columns[other].lowest == min(before.lowest, @columns[other].stitches.size)
-  }
-
-  // A secured loop is safe: neither turning nor work in another column can change its column.
-  claim every other, before in old @columns {
-    if before.is_secured() and (other != at or move == :turn) { identical(@columns[other], before) }
-  }
-
-  // No move costs any column more than one stitch.
-  claim every other, before in old @columns {
-    @columns[other].stitches.size >= before.stitches.size - 1
   }
 
   if @refusal(move, at) is some(refusal) { fail refusal }
