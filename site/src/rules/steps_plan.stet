@@ -36,6 +36,14 @@ pub fn of(setup: Setup) -> List<Step> {
     if so_far.piece.columns[at].hold != :needle { so_far.add(stitch, :needle) }
   }
 
+  // The swatch that the steps have led to is mended. Without this, the proof takes minutes to find.
+  prove verdict.passes(so_far.piece)
+  prove every at, column in so_far.piece.columns {
+    column.hold == :needle
+      and column.ran == 0
+      and unraveling.of_column(so_far.piece, at).unnecessary() == 0
+  }
+
   so_far.steps
 }
 
@@ -63,6 +71,9 @@ fn mend(edit so_far: StepsSoFar, stitch: StitchNumber) {
   // A twisted stitch on the needle has no strand above it, so either side would do.
   so_far.add(stitch, :hook(wanted.get(first)?.side_to_hook(facing) else :front))
   if so_far.piece.columns[at].live_loop().is_twisted { so_far.add(stitch, :twist) }
+
+  // Without this, the proof takes minutes to find.
+  prove is_work_in(at, before, so_far.piece)
 
   for row in first..row_count {
     invariant so_far.start == old so_far.start and is_work_in(at, before, so_far.piece)
