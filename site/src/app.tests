@@ -1,8 +1,22 @@
 import test_tabs { css, open_tab }
-import ./page_helpers { click_each }
+import ./page_helpers { check_repair, click_each, pull, tidy }
 import ./visits { OnlyVisit, Visits }
 
 with test_tabs, Visits = OnlyVisit {}
+
+test "README.md's example goes as it says" {
+  tab = open_tab("/?lesson=1")
+  click_each(tab, ["Column 5", "Hook from the front"])
+  pull(tab, [7, 8, 9, 10])
+  tab.click("Onto the needle")
+  expect check_repair(tab) == tidy(0)
+  click_each(tab, ["Start over", "Column 5", "Hook from the front"])
+  pull(tab, [7, 9, 10])
+  tab.click("Onto the needle")
+  said = check_repair(tab)
+  expect said.summary[0] == "Not mended yet"
+  expect said.titles() == ["Skipped strand in column 5, row 8"]
+}
 
 test "the page fits a phone, with the swatch and its tools on one screen" {
   set_time_limit(120s)
